@@ -9,3 +9,24 @@ pub type Reply = bore_it | kicked | shouted
 pub data Embrace { side: Side, seconds: Size, reply: Reply }
 
 pub type Remedy = standing_back | wet_seal | bottle | magnets | clothespin
+
+// What tells one pair of legs from another. No two pairs in a house look alike.
+pub type Look =
+  | freckled
+  | furred
+  | scarred
+  | long
+  | stout
+  | inked
+  | bowed
+  | arched
+  | veined
+  | booted
+  | very_small
+  | four_soft
+  | four_clicking
+
+// What shows on a pair of legs for a while.
+pub type Mark = bagged(Side) | wasted(Side) | tanned | painted | muddy | flecked | swollen
+
+pub data Legs { look: Look, marks: List<Mark> = [] }
