@@ -30,3 +30,15 @@ pub type Look =
 pub type Mark = bagged(Side) | wasted(Side) | tanned | painted | muddy | flecked | swollen
 
 pub data Legs { look: Look, marks: List<Mark> = [] }
+
+pub type Color = green | white | blue | amber | violet | red
+
+pub type Hue = pink | black | gray | orange
+
+// `extent` is the share of the hem that the mildew covers, in thousandths.
+pub data Mildew { hue: Hue, extent: Int where 0 <= it <= 1000 }
+
+pub type Cleansing = scrubbed | laundered
+
+// Between showers, the clothespin is left on the tub's rim.
+pub type PinState = away | present | broken
