@@ -42,3 +42,11 @@ pub type Cleansing = scrubbed | laundered
 
 // Between showers, the clothespin is left on the tub's rim.
 pub type PinState = away | present | broken
+
+// What a pair of legs does when it comes in without taking a shower.
+pub type Deed = stood | dangled | grabbed | tore_ring | hid | clawed | was_washed
+
+pub data Call { look: Look, deed: Deed }
+
+// What lies on the floor, or in the tub.
+pub type Thing = sand | confetti | duck | packet

@@ -46,11 +46,12 @@ pub fn Defenses.rig(self) -> Rig {
   seal = if @is_sealed { 320 } else { 0 }
   friction = @bottle_grams  // About a millipascal for each gram, on wet enamel.
   grip = @magnets * (170 - @rust)
+  pinch = if @is_pinned { 260 } else { 0 }
   free_length = if @is_pinned { 1250 } else { 1700 }
   Rig {
-    hold: seal + friction + grip,
+    hold: seal + friction + grip + pinch,
     give: give(free_length, @grime_grams + 12 * @magnets),
-    setback: if @stands_back { 30 } else { 0 },
+    setback: if @stands_back { 45 } else { 0 },
   }
 }
 

@@ -53,8 +53,8 @@ fn people(mother: Role, edit rng: random.Rng) -> List<Person> {
       look: if role is :grandparent { :veined } else { looks[at] },
       water: rng.between(38, 41),
       seconds: rng.between(330, 520),
-      gap: rng.between(300, 325),
-      jumpiness: rng.between(50, 70),
+      gap: rng.between(272, 292),
+      jumpiness: rng.between(40, 56),
       airiness: rng.between(30, 45),
     }
   })
@@ -183,3 +183,6 @@ pub fn Household.legs(self, role: Role, day: Int) -> Legs {
 
   Legs { look: @person(role).look, marks }
 }
+
+// Whether nobody in the house is getting any sleep.
+pub fn Household.is_weary(self, day: Int) -> Bool { 0 <= day - @birth < 130 }

@@ -6,7 +6,7 @@ import ./air { Percent }
 import ./household { Role }
 
 // How much vexation it takes to think of each countermeasure. The obvious ones come first.
-const vexation_needed = [120, 260, 420, 330, 300]
+const vexation_needed = [160, 360, 520, 430, 520]
 const least_diligence = 15
 const most_diligence = 95
 
@@ -20,14 +20,16 @@ pub type Lessons {
   ideas: List<Remedy>,  // In the order in which they'll occur to somebody.
   known: Size = 0,
   vexed: Int = 0,
+  showers: Int = 0,          // Since the last idea. Patience wears thin by itself, too.
   diligence: List<Percent>,  // For each role, how often they bother. A newcomer doesn't know to.
 }
 
 pub fn Lessons.new(edit rng: random.Rng) -> Lessons {
+  // Standing back comes early, since it's no help against the gales that get past the others.
   ideas: List<Remedy> = match rng.below(4) {
     0 => [:standing_back, :bottle, :magnets, :clothespin, :wet_seal]
     1 => [:standing_back, :bottle, :clothespin, :magnets, :wet_seal]
-    2 => [:wet_seal, :bottle, :magnets, :clothespin, :standing_back]
+    2 => [:standing_back, :wet_seal, :bottle, :magnets, :clothespin]
     else => [:bottle, :standing_back, :clothespin, :magnets, :wet_seal]
   }
 
@@ -49,6 +51,7 @@ pub fn Lessons.bothers(
 
 // Learns from one shower. Returns the countermeasure that it drove the bather to, if any.
 pub fn Lessons.learn(edit self, role: Role, embraces: [Embrace]) -> Remedy? {
+  @showers += 1
   edit care = @diligence[Int(role)]
   if embraces.is_empty() {
     if care > least_diligence { care -= 1 }
@@ -59,8 +62,9 @@ pub fn Lessons.learn(edit self, role: Role, embraces: [Embrace]) -> Remedy? {
   if role is not :tenant | :partner { return none }  // A guest or a lodger puts up with it.
 
   @vexed += embraces.sum(embrace => vexation(embrace.reply))
-  if @known == @ideas.size or @vexed < vexation_needed[@known] { return none }
+  if @known == @ideas.size or @vexed + @showers / 3 < vexation_needed[@known] { return none }
   @vexed = 0
+  @showers = 0
   @known += 1
   @ideas[@known - 1]
 }
