@@ -50,3 +50,29 @@ pub data Call { look: Look, deed: Deed }
 
 // What lies on the floor, or in the tub.
 pub type Thing = sand | confetti | duck | packet
+
+pub type Heat = cold | warm | scalding
+
+pub data Bottle { color: Color, grams: Int }
+
+// A shower, as the curtain knows it.
+pub data Rain {
+  legs: Legs,
+  seconds: Int = 400,
+  heat: Heat = :warm,
+  is_heavy: Bool = false,
+  works: List<Remedy> = [],
+  bottle: Bottle? = none,  // The bottle is only seen when it's stood on the hem.
+  has_bottle_fallen: Bool = false,
+  embraces: List<Embrace> = [],
+}
+
+pub data Sighting {
+  rains: List<Rain> = [],
+  calls: List<Call> = [],
+  things: List<Thing> = [],
+  mildew: Mildew = Mildew { hue: :pink, extent: 0 },
+  cleansing: Cleansing? = none,
+  magnets: Int = 0,
+  pin: PinState = :away,
+}
