@@ -5,4 +5,4 @@ folder src/curtain trusted
 
 // All that this program may access.
 limits src/main.stet
-  may read args
+  may edit $--out

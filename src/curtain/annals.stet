@@ -1,0 +1,104 @@
+// The curtain's book. It's written from sightings alone.
+pub module
+
+import ./calendar
+import ./memory { Memory, Recalled }
+import ./quill { Quill }
+import ./sights { Sighting }
+import ./words { capitalized, count, ordinal }
+
+// What a passage is about, so that an editor can look into it.
+pub type Subject = ourselves | the_whole_reign
+
+pub data Passage { day: Int, text: Text, subject: Subject? = none }
+pub data Chapter { title: Text, passages: List<Passage> }
+
+fn preface(known: Memory) -> Chapter {
+  hanging = "We were hung on the first day of spring, from twelve rings, with the creases of our "
+    + "packet still upon us. We set down here only what we have seen, and felt, and counted. Of "
+    + "what lies above the Knee we say nothing, for the steam is thick there, and we will not guess."
+  country = "Our country is the Basin, which is white, and is bounded by the Rim. Beyond the Rim "
+    + "lie the Tiles. On most days the Rain falls, and the legs come and stand in it. We reckon "
+    + "short times by the drip of the tap, and the seasons by the cold of the Basin."
+  people = "The legs are a grave people, who go about in pairs. Chief among them are the Left Leg "
+    + "and the Right Leg, called together the Elder Legs, who are "
+    + "{memory.description(known.chief)}. Though always seen in company, they are separate "
+    + "powers. It has been their constant wish to enter into an alliance with us, and to that end "
+    + "they draw our Hem toward them, by what art we do not know."
+  Chapter {
+    title: "The Historian's Preface",
+    passages: [
+      Passage { day: 0, text: hanging, subject: :ourselves },
+      Passage { day: 0, text: country },
+      Passage { day: 0, text: people },
+    ],
+  }
+}
+
+fn embraces(rains: [Recalled]) -> Int { rains.sum(each => each.rain.embraces.size) }
+
+fn shouts(rains: [Recalled]) -> Int {
+  rains.sum(each => each.rain.embraces.count(embrace => embrace.reply is :shouted))
+}
+
+fn verdict(this_year: Int, last_year: Int, edit pen: Quill) -> Text {
+  if this_year * 4 > last_year * 5 {
+    pen.pick("better year", [
+      "The cause of the alliance was much advanced.",
+      "We attribute the increase to our own steadiness.",
+      "It was a year of warm feeling on all sides.",
+      "We had not altered our terms. It was the legs who came round.",
+      "Those who had despaired of the alliance were silent.",
+    ])
+  } else if this_year * 5 < last_year * 4 {
+    pen.pick("worse year", [
+      "It was a lean year, and we bore it.",
+      "The decline is to be put down to awe.",
+      "An alliance that is nearly concluded needs fewer meetings.",
+      "We examined our conduct, and found nothing to amend.",
+      "The legs were doubtless consulting among themselves.",
+    ])
+  } else {
+    pen.pick("level year", [
+      "Relations were correct.",
+      "Nothing was signed.",
+      "The negotiations continued.",
+      "Neither side gave ground.",
+      "We hung as before.",
+    ])
+  }
+}
+
+fn reckoning(known: Memory, year: Int, edit pen: Quill) -> Passage {
+  rains = known.rains_of_year(year)
+  var text = "In that year there were {count(rains.size, "Rain")}, "
+    + "{count(embraces(rains), "embrace")} and {count(shouts(rains), "shout")}."
+  if year > 1 {
+    text += " " + verdict(embraces(rains), embraces(known.rains_of_year(year - 1)), edit pen)
+  }
+
+  Passage { day: calendar.first_day(year + 1) - 1, text }
+}
+
+fn conclusion(known: Memory) -> Chapter {
+  day = known.days.size - 1
+  sum = "Here end the annals of ten years. {capitalized(count(known.rains.size, "Rain"))} have "
+    + "fallen upon us, and our embrace has been sought {words.times(embraces(known.rains))}. We "
+    + "have never once refused it."
+  Chapter {
+    title: "The Historian's Conclusion",
+    passages: [Passage { day, text: sum, subject: :the_whole_reign }],
+  }
+}
+
+// `days` has a sighting for each day of the decade. The seed only chooses among wordings.
+pub fn write(take days: List<Sighting>, seed: u64) -> List<Chapter> {
+  known = Memory.new(days)
+  var pen = Quill.new(seed), chapters: List<Chapter> = [preface(known)]
+  for year in 1..=calendar.years {
+    title = "The {capitalized(ordinal(year))} Year"
+    chapters.push(Chapter { title, passages: [reckoning(known, year, edit pen)] })
+  }
+
+  chapters + [conclusion(known)]
+}
