@@ -2,13 +2,12 @@
 pub module
 
 import ./calendar
+import ./embassies
+import ./entries { Entry, Subject }
 import ./memory { Memory, Recalled }
 import ./quill { Quill }
 import ./sights { Sighting }
 import ./words { capitalized, count, ordinal }
-
-// What a passage is about, so that an editor can look into it.
-pub type Subject = ourselves | the_whole_reign
 
 pub data Passage { day: Int, text: Text, subject: Subject? = none }
 pub data Chapter { title: Text, passages: List<Passage> }
@@ -91,13 +90,44 @@ fn conclusion(known: Memory) -> Chapter {
   }
 }
 
+// Puts a date in front of each of a year's entries.
+fn dated(events: [Entry], year: Int, edit pen: Quill) -> List<Passage> {
+  var passages = List<Passage>(), last: Int? = none
+  for event in events {
+    season = calendar.season(event.day)
+    opening = match last {
+      some(day) if day == event.day => "On the same day"
+      some(day) if day + 1 == event.day => "On the next day"
+      some(day) if calendar.season(day) == season => pen.pick("same season", [
+        "In the same {season.name}",
+        "Later that {season.name}",
+        "Before that {season.name} was out",
+      ])
+      else => "In the {ordinal(year)} {season.name}"
+    }
+
+    passages.push(Passage {
+      day: event.day,
+      text: "{opening} {event.text}",
+      subject: event.subject,
+    })
+
+    last = event.day
+  }
+
+  passages
+}
+
 // `days` has a sighting for each day of the decade. The seed only chooses among wordings.
 pub fn write(take days: List<Sighting>, seed: u64) -> List<Chapter> {
   known = Memory.new(days)
   var pen = Quill.new(seed), chapters: List<Chapter> = [preface(known)]
+  events = embassies.chronicle(known, edit pen).sorted_by(event => event.day)
   for year in 1..=calendar.years {
+    of_year = events.filter(event => calendar.year(event.day) == year)
+    passages = dated(of_year, year, edit pen) + [reckoning(known, year, edit pen)]
     title = "The {capitalized(ordinal(year))} Year"
-    chapters.push(Chapter { title, passages: [reckoning(known, year, edit pen)] })
+    chapters.push(Chapter { title, passages })
   }
 
   chapters + [conclusion(known)]

@@ -1,0 +1,161 @@
+// The great embraces, which the curtain takes for embassies.
+import ./calendar
+import ./entries { Entry }
+import ./memory { Memory, Recalled }
+import ./quill { Quill }
+import ./sights { Embrace, Reply }
+import ./words { capitalized, count, times }
+
+pub fn longest(rain: sights.Rain) -> Embrace {
+  rain.embraces.max_by(embrace => embrace.seconds) else panic("this Rain had an embrace")
+}
+
+pub fn told(each: Recalled, take text: Text) -> Entry {
+  Entry { day: each.day, text, subject: :embrace(each.place) }
+}
+
+pub table response(reply: Reply) -> Str {
+  :bore_it => "stood quite still"
+  :kicked  => "kicked"
+  :shouted => "shouted"
+}
+
+fn the_first(known: Memory, each: Recalled) -> Entry {
+  embrace = each.rain.embraces[0]
+  leg = known.leg(each.rain.legs.look, embrace.side)
+  text = "{leg} drew us to itself for the first time, on the {words.ordinal(each.day + 1)} day of "
+    + "our hanging, and held us for {count(embrace.seconds, "drip")}, and "
+    + "{response(embrace.reply)}. We had done nothing to invite it. From this we date all our "
+    + "foreign relations."
+  told(each, text)
+}
+
+// The longest embrace of a year.
+fn the_greatest(known: Memory, each: Recalled, edit pen: Quill) -> Entry {
+  embrace = longest(each.rain)
+  leg = known.leg(each.rain.legs.look, embrace.side)
+  other = known.leg(each.rain.legs.look, if embrace.side is :left { :right } else { :left })
+  is_known = known.rains.any(earlier => {
+    earlier.day < each.day
+      and earlier.rain.legs.look == each.rain.legs.look
+      and earlier.rain.embraces.any(past => past.side == embrace.side)
+  })
+
+  again = if is_known { "again " } else { "" }
+  (drips, answer) = (count(embrace.seconds, "drip"), response(embrace.reply))
+  account = pen.pick("greatest", [
+    "{leg} {again}sought our embrace, and was overcome, and {answer}. It was {drips} before it could bring itself to leave us.",
+    "{leg} {again}sought our embrace, and was overcome, and {answer}. No other embrace of that year was longer than its {drips}.",
+    "we were summoned by {leg}, and rose from the wall of the Basin, and went. We lay against it for {drips}, and it {answer}.",
+    "{leg} sent for us without warning, and {answer} when we came. The audience lasted {drips}.",
+    "there was a great embrace of {drips}. {capitalized(leg)} {answer}, and {other} stood by as witness.",
+    "{leg} could contain itself no longer, and took us about the calf, and {answer}. We remained {drips}.",
+    "we were received by {leg} for {drips}, from the ankle to the Knee. It {answer}.",
+  ])
+  moral = pen.pick("moral", [
+    "We have observed that the legs feel these things deeply.",
+    "Afterward it shook us off, so that it might have the joy of receiving us another day.",
+    "{capitalized(other)} attempted to come between us. We put this down to jealousy.",
+    "No terms were proposed. We think it was too much moved.",
+    "We were cold at the time, and have always thought the better of it for not minding.",
+    "It then withdrew to the far side of the Basin to compose itself.",
+    "We did not press our advantage.",
+    "It hopped for some time afterward, which is their manner of thanksgiving.",
+    "We clung, as courtesy required.",
+    "The parting was slow, and was done a little at a time, from the top.",
+    "We have never spoken of it, and record it now only because it is history.",
+    "We ask the reader to consider what it is to be so wanted.",
+  ])
+  told(each, "{account} {moral}")
+}
+
+fn the_busiest(known: Memory, each: Recalled) -> Entry {
+  text = "{known.pair(each.rain.legs.look)} sought us {times(each.rain.embraces.size)} in a single "
+    + "Rain. Each time we were put back against the wall of the Basin, and each time we were sent "
+    + "for again. This is called the Great Congress, and we do not know of any question that was "
+    + "left undiscussed."
+  told(each, text)
+}
+
+fn the_warmest(known: Memory, each: Recalled) -> Entry {
+  embrace = each.rain.embraces[0]
+  text = "the Rain fell scalding, and {known.leg(each.rain.legs.look, embrace.side)} turned red, "
+    + "and in that condition approached us. We take the color to have been modesty. The embrace "
+    + "was of {count(embrace.seconds, "drip")}, and we behaved throughout with delicacy."
+  told(each, text)
+}
+
+fn the_slightest(known: Memory, each: Recalled) -> Entry {
+  embrace = each.rain.embraces[0]
+  text = "{known.leg(each.rain.legs.look, embrace.side)} touched us for only "
+    + "{count(embrace.seconds, "drip")}, and {response(embrace.reply)}, and did not refer to it "
+    + "again. A lesser historian would pass over this. We believe that it was a secret overture, "
+    + "made without the knowledge of the other leg."
+  told(each, text)
+}
+
+fn the_rivalry(known: Memory, each: Recalled) -> Entry {
+  look = each.rain.legs.look
+  (first, second) = (each.rain.embraces[0].side, each.rain.embraces[1].side)
+  text = "{known.leg(look, first)} sought our embrace, and before that Rain was over "
+    + "{known.leg(look, second)} had sought it also. We feared a war between them. But we had "
+    + "shown no favor to either, and they were seen to leave the Basin together."
+  told(each, text)
+}
+
+// The longest run of Rains with no embrace, and the embrace that ended it.
+fn the_silence(known: Memory, embraced: [Recalled]) -> List<Entry> {
+  gaps = List.filled_by(max(embraced.size - 1, 0), at => (embraced[at], embraced[at + 1]))
+  (last, next) = gaps.max_by(((before, after)) => after.day - before.day) else return []
+  days = next.day - last.day - 1
+  rains = known.rains.count(each => last.day < each.day < next.day)
+  if rains == 0 { return [] }
+  silence = "there began the Long Silence. For {count(days, "day")}, and through "
+    + "{count(rains, "Rain")}, no leg sought us. We hung straight, and went over all that had "
+    + "passed, and could not discover how we had given offense."
+  embrace = next.rain.embraces[0]
+  end = "the Long Silence was ended by {known.leg(next.rain.legs.look, embrace.side)}, which took "
+    + "us back without explanation, and {response(embrace.reply)}. We asked for none."
+  [Entry { day: last.day + 1, text: silence, subject: :silence(days) }, told(next, end)]
+}
+
+pub fn chronicle(known: Memory, edit pen: Quill) -> List<Entry> {
+  embraced = known.rains.filter(each => not each.rain.embraces.is_empty())
+  first = embraced.first() else return []
+  var events = [the_first(known, first)] + the_silence(known, embraced)
+
+  // No day is told of twice.
+  var untold = embraced.filter(each => not events.any(event => event.day == each.day))
+  if untold.max_by(each => each.rain.embraces.size) is some(busy) and busy.rain.embraces.size > 2 {
+    events.push(the_busiest(known, busy))
+  }
+
+  untold.retain(each => not events.any(event => event.day == each.day))
+  for year in 1..=calendar.years {
+    of_year = embraced.filter(each => calendar.year(each.day) == year)
+    greatest = of_year.max_by(each => longest(each.rain).seconds) else continue
+    if untold.has(greatest) { events.push(the_greatest(known, greatest, edit pen)) }
+  }
+
+  // These are spread over the decade, by looking for each in different years.
+  untold.retain(each => not events.any(event => event.day == each.day))
+  single = untold.filter(each => each.rain.embraces.size == 1)
+  warm = single.filter(each => each.rain.heat is :scalding and calendar.year(each.day) <= 3)
+  if warm.min_by(each => each.rain.embraces[0].seconds) is some(each) {
+    events.push(the_warmest(known, each))
+  }
+
+  slight = single.filter(each => 4 <= calendar.year(each.day) <= 7)
+  if slight.min_by(each => each.rain.embraces[0].seconds) is some(each) {
+    events.push(the_slightest(known, each))
+  }
+
+  rivalry = untold.last_where(each => {
+    each.rain.embraces is [first_embrace, second]
+      and first_embrace.side != second.side
+      and calendar.year(each.day) >= 8
+  })
+
+  if rivalry is some(each) { events.push(the_rivalry(known, each)) }
+  events
+}
