@@ -1,6 +1,7 @@
 // Sets the annals and their footnotes as plain text.
 import unicode/wrapping
 import /src/curtain/annals
+import /src/editor/footnotes { Editor }
 import /src/world/bathroom
 import /src/world/witness
 
@@ -10,20 +11,37 @@ fn wrapped(text: Str, columns: Int) -> List<Text> {
   wrapping.at_spaces(text, F64(columns), word => F64(word.char_count()))
 }
 
+fn paragraph(text: Str) -> Text { wrapped(text, width).join("\n") + "\n" }
+
 fn centered(text: Str) -> Text {
   " ".repeat(max(width - text.char_count(), 0) / 2) + text + "\n"
+}
+
+// Sets a note under its paragraph, with a hanging indent.
+fn footnote(number: Int, text: Str) -> Text {
+  label = "    [{number}] "
+  label + wrapped(text, width - label.size).join("\n" + " ".repeat(label.size)) + "\n"
 }
 
 pub fn compose(seed: u64) -> Text {
   decade = bathroom.simulate_decade(seed)
   chapters = annals.write(decade.days.map(day => witness.sighting(day)), seed)
+  var editor = Editor.new(decade), notes = 0
   var page = centered("ANNALS OF THE SHOWER CURTAIN")
     + "\n"
     + centered("Written by itself, with notes by another hand")
     + centered("Bathroom no. {seed}")
   for chapter in chapters {
     page += "\n\n{chapter.title}\n{"-".repeat(chapter.title.char_count())}\n"
-    for passage in chapter.passages { page += "\n{wrapped(passage.text, width).join("\n")}\n" }
+    for passage in chapter.passages {
+      if passage.subject is some(subject) {
+        notes += 1
+        page += "\n{paragraph("{passage.text}[{notes}]")}"
+        page += "\n{footnote(notes, editor.note(notes, passage.day, subject))}"
+      } else {
+        page += "\n{paragraph(passage.text)}"
+      }
+    }
   }
 
   page

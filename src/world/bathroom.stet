@@ -30,6 +30,7 @@ pub data Decade { home: Household, days: List<Day> }
 
 pub const old_flow = 9
 pub const new_flow = 13
+pub const one_legged_lean = 40  // Millimeters toward the hem.
 const crawling_age = 290
 
 type Bathroom {
@@ -101,7 +102,7 @@ fn Bathroom.bathe(edit self, role: Role, day: Int, outside: Weather) -> Bathing 
   @shampoo.pour(edit @rng)
   bagged = @home.bagged_side(role, day)
   stance = Stance {
-    gap: @home.person(role).gap - if bagged is none { 0 } else { 40 },  // One leg balances badly.
+    gap: @home.person(role).gap - if bagged is none { 0 } else { one_legged_lean },
     jumpiness: @home.person(role).jumpiness,
     bagged,
   }

@@ -90,3 +90,7 @@ pub fn Shower.has_contact(self) -> Bool { not @run().contacts.is_empty() }
 pub fn Shower.without(self, remedy: sights.Remedy) -> Shower {
   Shower { ..self, defenses: @defenses.without(remedy) }
 }
+
+pub fn Shower.undefended(self) -> Shower {
+  Shower { ..self, defenses: Defenses { grime_grams: @defenses.grime_grams } }
+}

@@ -1,0 +1,97 @@
+// The editor's notes. The editor has the true record, and confines the notes to the facts.
+import time
+import /src/curtain/calendar
+import /src/curtain/entries { Subject }
+import /src/world/bathroom { Bathing, Decade }
+import ./causes
+
+pub type Editor { decade: read Decade, window_notes: List<Int> = [] }
+
+pub fn Editor.new(decade: Decade) -> Editor { Editor { decade } }
+
+fn date(day: Int) -> Text {
+  when = calendar.date(day)
+  "{time.month_names[when.month - 1]} {when.day}"
+}
+
+fn Editor.name(self, bathing: Bathing) -> Text { @decade.home.person(bathing.role).name }
+
+fn Editor.bathings(self, start: Int, end: Int) -> List<Bathing> {
+  @decade.days[start..end].flat_map(day => day.bathings)
+}
+
+// The editor tires of the window as the book goes on.
+fn Editor.window(edit self, number: Int, day: Int, bathing: Bathing) -> Text {
+  conditions = bathing.shower.conditions
+  (open, wind) = ("{conditions.window_cm} cm", "{conditions.wind_kph} km/h")
+  @window_notes.push(number)
+  match @window_notes.size {
+    1 => "{date(day)}. The window was open {open}, in a wind of {wind}."
+    2 => "The window was open {open}. It was {conditions.outdoors} °C outside."
+    3 => "{@name(bathing)} had opened the window to let the steam out."
+    4 => "The window."
+    5 => "Wind of {wind}. The window was open."
+    6 => "See note {@window_notes[0]}."
+    7 => "The editor has repeated this shower with the window shut. Nothing happens."
+    8 => "The window again ({open})."
+    9 => "{date(day)}. {@name(bathing)}, the window, and a wind of {wind}."
+    10 => "Window."
+    11 =>
+      "See notes {@window_notes[0]}, {@window_notes[1]}, {@window_notes[2]} and {@window_notes[3]}."
+    12 => "The editor has looked for some other cause. It was the window."
+    13 => "The window has a latch, which works."
+    14 => "As note {@window_notes[9]}."
+    15 => "Open {open}."
+    else => "The window, {open}."
+  }
+}
+
+fn Editor.embrace(edit self, number: Int, day: Int, place: Int) -> Text {
+  bathing = @decade.days[day].bathings[place]
+  conditions = bathing.shower.conditions
+  cause = causes.blame(bathing.shower)
+    else return "The window was open, but the warm air might have done it alone."
+
+  aside = if conditions.window_cm == 0 {
+    " The window was shut."
+  } else {
+    " The window did not help."
+  }
+
+  match cause {
+    :window => @window(number, day, bathing)
+    :door => "Someone opened the door to ask {@name(bathing)} a question."
+    :one_leg => "{@name(bathing)} was standing on one foot."
+    :showerhead => "The new showerhead. The old one would not have done it."
+    :hot_water =>
+      "The water was at {conditions.water} °C. At {causes.moderate_water} °C there would "
+        + "have been no contact.{aside}"
+    :warm_air => "Warm air rises, and the air that replaces it comes in at the bottom.{aside}"
+  }
+}
+
+fn Editor.silence(self, day: Int, days: Int) -> Text {
+  showers = @bathings(day, day + days)
+  undefended = showers.count(bathing => bathing.shower.undefended().has_contact())
+  if undefended == 0 { return "Calm weather." }
+  "The precautions were working. Without them there would have been contact in {undefended} of "
+    + "these {showers.size} showers."
+}
+
+fn Editor.summary(self) -> Text {
+  showers = @bathings(0, calendar.days)
+  touched = showers.count(bathing => not bathing.outcome.contacts.is_empty())
+  if_shut = showers.count(bathing => causes.but_for(bathing.shower, :window).has_contact())
+  "There was contact in {touched.with_commas()} of {showers.size.with_commas()} showers. With the "
+    + "window shut, the figure would have been {if_shut.with_commas()}. This was not tried."
+}
+
+// Returns the footnote that's printed with this number.
+pub fn Editor.note(edit self, number: Int, day: Int, subject: Subject) -> Text {
+  match subject {
+    :ourselves => "Polyethylene, 180 by 180 cm, $6.99. The tap drips once a second."
+    :the_whole_reign => @summary()
+    :embrace(place) => @embrace(number, day, place)
+    :silence(days) => @silence(day, days)
+  }
+}
