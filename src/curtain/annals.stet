@@ -4,6 +4,7 @@ pub module
 import ./calendar
 import ./embassies
 import ./entries { Entry, Subject }
+import ./gifts
 import ./memory { Memory, Recalled }
 import ./quill { Quill }
 import ./sights { Sighting }
@@ -90,6 +91,13 @@ fn conclusion(known: Memory) -> Chapter {
   }
 }
 
+// All that's worth telling, in the order in which it happened.
+fn gather(known: Memory, edit pen: Quill) -> List<Entry> {
+  var events = gifts.chronicle(known, edit pen)
+  events += embassies.chronicle(known, events, edit pen)
+  events.sorted_by(event => event.day)
+}
+
 // Puts a date in front of each of a year's entries.
 fn dated(events: [Entry], year: Int, edit pen: Quill) -> List<Passage> {
   var passages = List<Passage>(), last: Int? = none
@@ -122,7 +130,7 @@ fn dated(events: [Entry], year: Int, edit pen: Quill) -> List<Passage> {
 pub fn write(take days: List<Sighting>, seed: u64) -> List<Chapter> {
   known = Memory.new(days)
   var pen = Quill.new(seed), chapters: List<Chapter> = [preface(known)]
-  events = embassies.chronicle(known, edit pen).sorted_by(event => event.day)
+  events = gather(known, edit pen)
   for year in 1..=calendar.years {
     of_year = events.filter(event => calendar.year(event.day) == year)
     passages = dated(of_year, year, edit pen) + [reckoning(known, year, edit pen)]

@@ -119,13 +119,15 @@ fn the_silence(known: Memory, embraced: [Recalled]) -> List<Entry> {
   [Entry { day: last.day + 1, text: silence, subject: :silence(days) }, told(next, end)]
 }
 
-pub fn chronicle(known: Memory, edit pen: Quill) -> List<Entry> {
+// `others` are the other events of the decade, whose days are left to them.
+pub fn chronicle(known: Memory, others: [Entry], edit pen: Quill) -> List<Entry> {
   embraced = known.rains.filter(each => not each.rain.embraces.is_empty())
   first = embraced.first() else return []
   var events = [the_first(known, first)] + the_silence(known, embraced)
 
   // No day is told of twice.
-  var untold = embraced.filter(each => not events.any(event => event.day == each.day))
+  var untold = embraced.filter(each => not others.any(event => event.day == each.day))
+  untold.retain(each => not events.any(event => event.day == each.day))
   if untold.max_by(each => each.rain.embraces.size) is some(busy) and busy.rain.embraces.size > 2 {
     events.push(the_busiest(known, busy))
   }

@@ -5,7 +5,7 @@ fn chronicle_of(embraces: [(Int, Embrace)]) -> List<Entry> {
   var days = List.filled(calendar.days, Sighting { rains: [Rain { legs: Legs { look: :long } }] })
   for (day, embrace) in embraces { days[day].rains[0].embraces.push(embrace) }
   var pen = Quill.new(1)
-  chronicle(Memory.new(days), edit pen)
+  chronicle(Memory.new(days), [], edit pen)
 }
 
 test "with no embraces there's nothing to tell" { expect chronicle_of([]).is_empty() }

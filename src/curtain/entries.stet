@@ -1,12 +1,20 @@
 // One event, as the curtain tells it.
 pub module
 
+import ./sights { Remedy }
+
 // What an entry is about, so that an editor can look into it.
 pub type Subject =
   | ourselves
   | the_whole_reign
   | embrace(place: Int)  // The position of its Rain among that day's.
   | silence(days: Int)
+  | remedy(Remedy)
+  | new_brand(earlier_changes: Int)
+  | magnet_lost
+  | magnets_removed
+  | pin_borrowed
+  | pin_broken
 
 // `text` follows a date, as in "In the third winter ...", so it begins in lower case.
 pub data Entry { day: Int, text: Text, subject: Subject? = none }

@@ -2,6 +2,7 @@
 import time
 import /src/curtain/calendar
 import /src/curtain/entries { Subject }
+import /src/curtain/sights { Remedy }
 import /src/world/bathroom { Bathing, Decade }
 import ./causes
 
@@ -49,8 +50,13 @@ fn Editor.window(edit self, number: Int, day: Int, bathing: Bathing) -> Text {
 fn Editor.embrace(edit self, number: Int, day: Int, place: Int) -> Text {
   bathing = @decade.days[day].bathings[place]
   conditions = bathing.shower.conditions
-  cause = causes.blame(bathing.shower)
-    else return "The window was open, but the warm air might have done it alone."
+  cause = causes.blame(bathing.shower) else {
+    if conditions.window_cm == 0 {
+      return "Several causes at once. The window was not among them."
+    }
+
+    return "The window was open, but this one would have happened anyway."
+  }
 
   aside = if conditions.window_cm == 0 {
     " The window was shut."
@@ -78,6 +84,32 @@ fn Editor.silence(self, day: Int, days: Int) -> Text {
     + "these {showers.size} showers."
 }
 
+table item(remedy: Remedy) -> Str {
+  :standing_back => "A step of 4.5 cm, which is all that the tub allows."
+  :wet_seal      => "Wet plastic also sticks to enamel."
+  :bottle        => "Shampoo, 400 ml, used as a weight."
+  :magnets       => "A packet of magnets, $3.49. The tub is enameled steel."
+  :clothespin    => "A clothespin."
+}
+
+const trial_showers = 200
+
+// Replays the first showers in which a countermeasure was used, without it.
+fn Editor.trial(self, day: Int, remedy: Remedy) -> Text {
+  using = @bathings(day, calendar.days).filter(bathing => bathing.shower.defenses.uses(remedy))
+  showers = using.first_items(trial_showers)
+  with_it = showers.count(bathing => not bathing.outcome.contacts.is_empty())
+  without = showers.count(bathing => bathing.shower.without(remedy).has_contact())
+  "{item(remedy)} In its first {showers.size} showers there was contact in {with_it}. Without it, "
+    + "there would have been in {without}."
+}
+
+table brand_change(earlier_changes: Int) -> Str {
+  0    => "The other kind was on sale."
+  1    => "The store was out of the usual."
+  else => "Dandruff."
+}
+
 fn Editor.summary(self) -> Text {
   showers = @bathings(0, calendar.days)
   touched = showers.count(bathing => not bathing.outcome.contacts.is_empty())
@@ -93,5 +125,15 @@ pub fn Editor.note(edit self, number: Int, day: Int, subject: Subject) -> Text {
     :the_whole_reign => @summary()
     :embrace(place) => @embrace(number, day, place)
     :silence(days) => @silence(day, days)
+    :remedy(remedy) => @trial(day, remedy)
+    :new_brand(earlier_changes) => brand_change(earlier_changes)
+    :magnet_lost => if @decade.days[day].magnets?.count == 2 {
+      "Rust."
+    } else {
+      "The drain was slow after this."
+    }
+    :magnets_removed => "The packet had carried a warning about small parts."
+    :pin_borrowed => "A bag of frozen french fries."
+    :pin_broken => "It was not meant for use in a shower."
   }
 }

@@ -1,0 +1,48 @@
+import ./sights { Embrace, Legs, Rain, Sighting }
+
+const plain = Rain { legs: Legs { look: :long } }
+
+fn with_bottle(color: Color, grams: Int) -> Sighting {
+  Sighting { rains: [Rain { ..plain, works: [:bottle], bottle: Bottle { color, grams } }] }
+}
+
+fn told(days: List<Sighting>) -> List<Entry> {
+  var pen = Quill.new(1)
+  chronicle(Memory.new(days), edit pen)
+}
+
+test "a gift is recorded once, with the embraces before and after it" {
+  embraced_rain = Rain { ..plain, embraces: [Embrace { side: :left, seconds: 8, reply: :kicked }] }
+  events = told(
+    List.filled(5, Sighting { rains: [embraced_rain] }) + List.filled(9, with_bottle(:amber, 400))
+  )
+  expect events.map(event => (event.day, event.subject)) == [(5, :remedy(:bottle))]
+  expect events[0].text.contains("a tower, amber in color")
+  expect events[0].text.contains(
+    "five Rains before this, five had brought an embrace; of as many after, none"
+  )
+}
+
+test "bottles are told apart by weight and color" {
+  days = [
+    with_bottle(:red, 400),
+    with_bottle(:red, 90),
+    with_bottle(:red, 420),
+    with_bottle(:blue, 60),
+  ]
+  expect houses(Memory.new(copy days[..]))
+    == [House { color: :red, founded: 0, towers: 2 }, House { color: :blue, founded: 3, towers: 1 }]
+}
+
+test "magnets are mourned when they go, and not before they come" {
+  events = told([0, 3, 3, 2, 0, 0].map(magnets => Sighting { magnets }))
+  expect events.map(event => (event.day, event.subject))
+    == [(3, :magnet_lost), (4, :magnets_removed)]
+}
+
+test "the clothespin's absence is counted from when it left" {
+  states = [sights.PinState.away, :present, :away, :away, :present, :broken, :broken]
+  events = told(states.map(pin => Sighting { pin }))
+  expect events.map(event => (event.day, event.subject)) == [(2, :pin_borrowed), (5, :pin_broken)]
+  expect events[0].text.contains("gone two days")
+}
