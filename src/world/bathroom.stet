@@ -42,11 +42,11 @@ type Bathroom {
   growth: Growth,
   magnets: Magnets? = none,
   pin: Clothespin? = none,
+  pin_state: PinState = :away,
   has_torn_ring: Bool = false,
 }
 
 fn Bathroom.happens(edit self, percent: Int) -> Bool { @rng.below(100) < percent }
-fn Bathroom.pin_state(self, day: Int) -> PinState { @pin.map(pin => pin.state(day)) else :away }
 
 // People open the window more in warm weather, and when they've noticed the mildew.
 fn Bathroom.window_cm(edit self, role: Role, day: Int, outside: Weather) -> Int {
@@ -93,7 +93,7 @@ fn Bathroom.defenses(edit self, role: Role, day: Int) -> Defenses {
     bottle_grams: if @bothers(role, :bottle, day) { @shampoo.grams } else { 0 },
     magnets: @magnets?.count else 0,
     rust: @magnets?.rust else 0,
-    is_pinned: @pin_state(day) is :present and @bothers(role, :clothespin, day),
+    is_pinned: @pin_state is :present and @bothers(role, :clothespin, day),
     grime_grams: @growth.grams(),
   }
 }
@@ -116,14 +116,16 @@ fn Bathroom.bathe(edit self, role: Role, day: Int, outside: Weather) -> Bathing 
   Bathing { role, legs: @home.legs(role, day), shower: taken, outcome, shampoo: @shampoo.color }
 }
 
-// Whatever was thought of yesterday is bought, and whatever was bought gets a day older.
+// Buys whatever has been thought of, and moves things about. Only rust works while nobody's home.
 fn Bathroom.keep_house(edit self, day: Int) {
+  if edit @magnets is some(magnets) { magnets.age(edit @rng) }
+  if not @home.is_home(:tenant, day) { return }
+
   if @pin is none and @lessons.knows(:clothespin) { @pin = Clothespin.new(day, edit @rng) }
-  is_child_about = day >= @home.birth + crawling_age
-  if edit @magnets is some(magnets) {
-    magnets.age(edit @rng)
-    if is_child_about { magnets.confiscate() }
-  } else if @lessons.knows(:magnets) and not is_child_about {
+  if @pin is some(pin) { @pin_state = pin.state(day) }
+  if day >= @home.birth + crawling_age {
+    if edit @magnets is some(magnets) { magnets.confiscate() }
+  } else if @magnets is none and @lessons.knows(:magnets) {
     @magnets = Magnets.new()
   }
 }
@@ -162,7 +164,7 @@ fn Bathroom.live(edit self, day: Int, outside: Weather) -> Day {
     grams_cleaned,
     mildew: @growth.mildew,
     magnets: @magnets,
-    pin: @pin_state(day),
+    pin: @pin_state,
     bathings,
     calls,
     things: callers.things(@home, @replacement, day),
@@ -173,7 +175,7 @@ pub fn simulate_decade(seed: u64) -> Decade {
   var rng = random.new(seed)
   home = Household.new(edit rng)
   forecast = weather.decade(edit rng)
-  replacement = Replacement.new(edit rng)
+  replacement = Replacement.new(home, edit rng)
   lessons = Lessons.new(edit rng)
   shampoo = Shampoo.new(edit rng)
   growth = Growth.new(none, edit rng)

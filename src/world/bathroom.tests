@@ -5,6 +5,9 @@ fn check_people(decade: Decade) {
     expect day.bathings.all(bathing => decade.home.is_home(bathing.role, at))
     if decade.home.diary.on(at) is some(:vacation | :honeymoon | :hospital) {
       expect day.calls.is_empty() and day.cleansing is none
+      yesterday = decade.days[at - 1]
+      expect day.pin == yesterday.pin and day.things.has(:packet) == yesterday.things.has(:packet)
+      expect (day.magnets is none) == (yesterday.magnets is none)
     }
   }
 

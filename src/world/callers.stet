@@ -10,11 +10,15 @@ const hiding_age = 730
 // The replacement curtain, which is bought in the last year and may go back to the shop.
 pub data Replacement { bought: Int, returned: Int? }
 
-pub fn Replacement.new(edit rng: random.Rng) -> Replacement {
-  bought = calendar.days - rng.between(110, 240)
+pub fn Replacement.new(home: Household, edit rng: random.Rng) -> Replacement {
+  bought = home.next_day_in(calendar.days - rng.between(130, 240))
   Replacement {
     bought,
-    returned: if rng.below(2) == 0 { bought + rng.between(40, 100) } else { none },
+    returned: if rng.below(2) == 0 {
+      home.next_day_in(bought + rng.between(40, 100))
+    } else {
+      none
+    },
   }
 }
 

@@ -160,6 +160,13 @@ pub fn Household.is_home(self, role: Role, day: Int) -> Bool {
   }
 }
 
+// Returns this day, or if the family is away, the day on which it's back.
+pub fn Household.next_day_in(self, day: Int) -> Int {
+  var next = day
+  while not @is_home(:tenant, next) { next += 1 }
+  next
+}
+
 pub fn Household.bagged_side(self, role: Role, day: Int) -> Side? {
   if role == @injury.role and @injury.span.has(day) { @injury.side } else { none }
 }
