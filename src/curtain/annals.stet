@@ -6,6 +6,7 @@ import ./embassies
 import ./entries { Entry, Subject }
 import ./gifts
 import ./memory { Memory, Recalled }
+import ./peoples
 import ./quill { Quill }
 import ./sights { Sighting }
 import ./words { capitalized, count, ordinal }
@@ -94,6 +95,7 @@ fn conclusion(known: Memory) -> Chapter {
 // All that's worth telling, in the order in which it happened.
 fn gather(known: Memory, edit pen: Quill) -> List<Entry> {
   var events = gifts.chronicle(known, edit pen)
+  events += peoples.chronicle(known)
   events += embassies.chronicle(known, events, edit pen)
   events.sorted_by(event => event.day)
 }

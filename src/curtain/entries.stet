@@ -1,7 +1,7 @@
 // One event, as the curtain tells it.
 pub module
 
-import ./sights { Remedy }
+import ./sights { Look, Remedy }
 
 // What an entry is about, so that an editor can look into it.
 pub type Subject =
@@ -15,6 +15,11 @@ pub type Subject =
   | magnets_removed
   | pin_borrowed
   | pin_broken
+  | lease_ended
+  | guest(Look)
+  | moved_in
+  | long_rains
+  | pet
 
 // `text` follows a date, as in "In the third winter ...", so it begins in lower case.
 pub data Entry { day: Int, text: Text, subject: Subject? = none }

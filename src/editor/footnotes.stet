@@ -2,7 +2,7 @@
 import time
 import /src/curtain/calendar
 import /src/curtain/entries { Subject }
-import /src/curtain/sights { Remedy }
+import /src/curtain/sights { Look, Remedy }
 import /src/world/bathroom { Bathing, Decade }
 import ./causes
 
@@ -110,6 +110,17 @@ table brand_change(earlier_changes: Int) -> Str {
   else => "Dandruff."
 }
 
+fn Editor.guest(self, day: Int, look: Look) -> Text {
+  home = @decade.home
+  if look == home.person(:suitor).look {
+    "{home.person(:suitor).name}. Saturdays and Sundays."
+  } else if look == home.person(:partner).look {
+    "{home.person(:partner).name}. A second toothbrush is recorded from {date(day + 28)}."
+  } else {
+    "{home.person(:grandparent).name} slept on the sofa, and had views."
+  }
+}
+
 fn Editor.summary(self) -> Text {
   showers = @bathings(0, calendar.days)
   touched = showers.count(bathing => not bathing.outcome.contacts.is_empty())
@@ -135,5 +146,14 @@ pub fn Editor.note(edit self, number: Int, day: Int, subject: Subject) -> Text {
     :magnets_removed => "The packet had carried a warning about small parts."
     :pin_borrowed => "A bag of frozen french fries."
     :pin_broken => "It was not meant for use in a shower."
+    :lease_ended => "{@decade.home.person(:roommate).name} had found somewhere nearer to work."
+    :guest(look) => @guest(day, look)
+    :moved_in => "The rent was thereafter divided by two."
+    :long_rains => "The gas bill for this quarter survives."
+    :pet => if @decade.home.pet?.look == :four_soft {
+      "There was a moth."
+    } else {
+      "It had rolled in something."
+    }
   }
 }

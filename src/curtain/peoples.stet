@@ -1,0 +1,137 @@
+// The comings and goings of legs. The curtain finds their patterns, and misses their meaning.
+import ./calendar
+import ./embassies { response }
+import ./entries { Entry }
+import ./memory { Memory, Recalled, description }
+import ./sights { Call, Look }
+import ./words { count, number, times }
+
+const days_to_seem_gone = 60
+const long_rain_seconds = 900
+
+fn departure(known: Memory, stay: [Recalled]) -> Int? {
+  day = stay[stay.size - 1].day + 1
+  if day + days_to_seem_gone < known.days.size { day } else { none }
+}
+
+fn natives(known: Memory, look: Look, stay: [Recalled]) -> List<Entry> {
+  pair = known.pair(look)
+  found = "we found that there was a second pair in the country, {description(look)}, whom we call "
+    + "{pair}. They and the Elder Legs took the Rain by turns, and were never seen together. We "
+    + "conclude that there had been a war."
+  var events: List<Entry> = [Entry { day: stay[0].day, text: found }]
+  if departure(known, stay) is some(day) {
+    sought = times(stay.sum(each => each.rain.embraces.size))
+    text = "{pair} stepped over the Rim in the usual way, and did not return. They had sought us "
+      + "{sought}, and took no leave. We suppose that they could not trust themselves to."
+    events.push(Entry { day, text, subject: :lease_ended })
+  }
+
+  events
+}
+
+fn first_embrace(known: Memory, look: Look, stay: [Recalled]) -> Entry? {
+  each = try stay.first_where(each => not each.rain.embraces.is_empty())
+  embrace = each.rain.embraces[0]
+  text = "{known.leg(look, embrace.side)} made its submission, and {response(embrace.reply)}. It "
+    + "came straight to us, with the frankness of one that has not been told our customs."
+  embassies.told(each, text)
+}
+
+// Legs that come on the same two days in every seven, and either stop coming or come to stay.
+fn pilgrims(known: Memory, look: Look, stay: [Recalled], forerunner: Look?) -> List<Entry> {
+  pair = known.pair(look)
+  arrival = if forerunner is some(other) {
+    "two new legs appeared, {description(look)}. Like {known.pair(other)} before them, they came "
+      + "on two days in every seven, and we resolved not to expect anything. We call them {pair}."
+  } else {
+    "two new legs appeared, {description(look)}, whom we call {pair}. They came on two days "
+      + "together, and were gone for five, and came again. We can think of only one reason why "
+      + "strangers should make such a journey so regularly, and we were humbled by it."
+  }
+
+  var events: List<Entry> = [Entry { day: stay[0].day, text: arrival, subject: :guest(look) }]
+  if departure(known, stay) is some(day) {
+    weeks = (day - stay[0].day).ceil_div(7)
+    text = "{pair} made the last of their {number(weeks)} pilgrimages. We had thought that the "
+      + "talks were going well."
+    events.push(Entry { day: day - 1, text })
+  } else if stay.first_where(each => not calendar.is_weekend(each.day)) is some(settled) {
+    if first_embrace(known, look, stay) is some(submission) { events.push(submission) }
+    text = "{pair} came on a day that was not one of their two, and they have dwelt among us ever "
+      + "since. They had given up their own country in order to be near us. The Elder Legs bore "
+      + "this rivalry with a good grace, and even seemed to go more lightly on the Tiles."
+    events.push(Entry { day: settled.day, text, subject: :moved_in })
+  }
+
+  events
+}
+
+fn sojourners(look: Look, stay: [Recalled]) -> Entry {
+  days = stay[stay.size - 1].day + 1 - stay[0].day
+  embraces = stay.sum(each => each.rain.embraces.size)
+  business = if embraces == 0 { "were too shy to seek us" } else { "sought us {times(embraces)}" }
+  text = "there came an embassy of two ancient legs, {description(look)}. They remained "
+    + "{count(days, "day")}, and {business}. It "
+    + "was good of them to come so far to see us, at their age, and when the country was so "
+    + "unsettled."
+  Entry { day: stay[0].day, text, subject: :guest(look) }
+}
+
+fn long_rains(known: Memory) -> Entry? {
+  long = known.rains_of(known.chief).filter(each => each.rain.seconds > long_rain_seconds)
+  first = try long.first()
+  longest = try long.map(each => each.rain.seconds).max()
+  text =
+    "there began the Long Rains, of which there were {number(long.size)}. The Elder Legs stood "
+      + "in them without washing, and hardly moved, once for {count(longest, "drip")}. We believe "
+      + "that they were making up their minds about the alliance. We stayed near them."
+  Entry { day: first.day, text, subject: :long_rains }
+}
+
+fn beasts(known: Memory, look: Look) -> List<Entry> {
+  day = known.days_of_call(Call { look, deed: :stood }).first() else return []
+  text = "four legs came in together, {description(look)}. They are joined at the top by a "
+    + "quantity of fur, all of it below the Knee. Some would infer from this that every leg is "
+    + "joined to something. We think it unsound to argue from a single case."
+  var events: List<Entry> = [Entry { day, text }]
+  pair = known.pair(look)
+  if known.days_of_call(Call { look, deed: :clawed }).first() is some(raid) {
+    account = "{pair} fell upon us without a declaration, and pierced our Hem in many places. "
+      + "Then they sat down and washed, though there was no Rain. We have broken off relations, "
+      + "but they continue to come in."
+    events.push(Entry { day: raid, text: account, subject: :pet })
+  }
+
+  if known.days_of_call(Call { look, deed: :was_washed }).first() is some(bath) {
+    account = "{pair} were brought into the Basin as captives, and made to stand in the water. "
+      + "When it was over they made a Rain of their own, which went sideways, and reached every "
+      + "part of the known world."
+    events.push(Entry { day: bath, text: account, subject: :pet })
+  }
+
+  events
+}
+
+pub fn chronicle(known: Memory) -> List<Entry> {
+  stays = Look.all
+    .filter(look => look != known.chief)
+    .map(look => known.rains_of(look))
+    .filter(stay => not stay.is_empty())
+    .sorted_by(stay => stay[0].day)
+  var events = List<Entry>(), last_pilgrims: Look? = none
+  for stay in stays {
+    look = stay[0].rain.legs.look
+    if stay[0].day < 14 {
+      events += natives(known, look, stay)
+    } else if stay.first_items(6).all(each => calendar.is_weekend(each.day)) {
+      events += pilgrims(known, look, stay, last_pilgrims)
+      last_pilgrims = look
+    } else {
+      events.push(sojourners(look, stay))
+    }
+  }
+
+  if long_rains(known) is some(grief) { events.push(grief) }
+  events + beasts(known, :four_soft) + beasts(known, :four_clicking)
+}

@@ -1,0 +1,30 @@
+import ./sights { Legs, Rain, Sighting }
+
+// The chief pair comes on each of 400 days, and a freckled pair when `comes` says so.
+fn told(comes: fn(Int) -> Bool) -> List<Entry> {
+  chronicle(Memory.new(List.filled_by(400, day => {
+    looks: List<Look> = if comes(day) { [:long, :freckled] } else { [:long] }
+    Sighting { rains: looks.map(look => Rain { legs: Legs { look } }) }
+  })))
+}
+
+test "legs that live alone have no neighbors to report" { expect told(_ => false).is_empty() }
+
+test "weekend legs are noticed, and so is the day on which they stay" {
+  events = told(day => day >= 205 or (day >= 70 and day % 7 < 2))
+  expect events.map(event => (event.day, event.subject))
+    == [(70, :guest(:freckled)), (205, :moved_in)]
+  expect events[0].text.contains("two days together, and were gone for five")
+}
+
+test "weekend legs that stop coming have their visits counted" {
+  events = told(day => 70 <= day < 140 and day % 7 < 2)
+  expect events.map(event => event.day) == [70, 134]
+  expect events[1].text.contains("the Freckled Legs made the last of their ten pilgrimages")
+}
+
+test "legs that were here first are natives, and a fortnight's stay is an embassy" {
+  expect told(day => day < 100).map(event => (event.day, event.subject))
+    == [(0, none), (100, :lease_ended)]
+  expect told(day => 70 <= day < 84)[0].text.contains("remained fourteen days")
+}
