@@ -7,6 +7,7 @@ import ./entries { Entry, Subject }
 import ./gifts
 import ./memory { Memory, Recalled }
 import ./peoples
+import ./fortunes
 import ./quill { Quill }
 import ./sights { Sighting }
 import ./words { capitalized, count, ordinal }
@@ -96,6 +97,7 @@ fn conclusion(known: Memory) -> Chapter {
 fn gather(known: Memory, edit pen: Quill) -> List<Entry> {
   var events = gifts.chronicle(known, edit pen)
   events += peoples.chronicle(known)
+  events += fortunes.chronicle(known)
   events += embassies.chronicle(known, events, edit pen)
   events.sorted_by(event => event.day)
 }

@@ -34,7 +34,7 @@ fn the_first(known: Memory, each: Recalled) -> Entry {
 fn the_greatest(known: Memory, each: Recalled, edit pen: Quill) -> Entry {
   embrace = longest(each.rain)
   leg = known.leg(each.rain.legs.look, embrace.side)
-  other = known.leg(each.rain.legs.look, if embrace.side is :left { :right } else { :left })
+  other = known.leg(each.rain.legs.look, embrace.side.other())
   is_known = known.rains.any(earlier => {
     earlier.day < each.day
       and earlier.rain.legs.look == each.rain.legs.look

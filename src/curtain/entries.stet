@@ -20,6 +20,13 @@ pub type Subject =
   | moved_in
   | long_rains
   | pet
+  | bag
+  | bag_removed
+  | mud
+  | paint
+  | vacation
+  | confetti
+  | short_rains
 
 // `text` follows a date, as in "In the third winter ...", so it begins in lower case.
 pub data Entry { day: Int, text: Text, subject: Subject? = none }

@@ -3,6 +3,10 @@ pub module
 
 pub type Side = left | right
 
+pub fn Side.other(self) -> Side {
+  if self is :left { :right } else { :left }
+}
+
 // What a leg does about an embrace.
 pub type Reply = bore_it | kicked | shouted
 

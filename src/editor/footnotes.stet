@@ -121,6 +121,20 @@ fn Editor.guest(self, day: Int, look: Look) -> Text {
   }
 }
 
+table mishap(season: calendar.Season) -> Str {
+  :spring => "The stepladder has since been replaced."
+  :summer => "The bicycle was undamaged."
+  :autumn => "There had been wet leaves on the steps."
+  :winter => "The front path is now salted."
+}
+
+fn Editor.short_rains(self, day: Int) -> Text {
+  showers = @bathings(day, day + 90)
+  seconds = showers.sum(bathing => bathing.shower.conditions.seconds) / showers.size
+  "The mean shower in this quarter lasted {seconds / 60} min {seconds % 60} s. The conqueror "
+    + "weighed 3.4 kg."
+}
+
 fn Editor.summary(self) -> Text {
   showers = @bathings(0, calendar.days)
   touched = showers.count(bathing => not bathing.outcome.contacts.is_empty())
@@ -155,5 +169,12 @@ pub fn Editor.note(edit self, number: Int, day: Int, subject: Subject) -> Text {
     } else {
       "It had rolled in something."
     }
+    :bag => "A kitchen trash bag and two rubber bands. {mishap(calendar.season(day))}"
+    :bag_removed => "Six weeks is usual."
+    :mud => "{@decade.home.person(:tenant).name} finished in four hours and fifty-one minutes."
+    :paint => "The shade was called Buttermilk. The can said to ventilate, so the window stood open throughout."
+    :vacation => "The sea."
+    :confetti => "The household acquired a second toaster at about this time."
+    :short_rains => @short_rains(day)
   }
 }

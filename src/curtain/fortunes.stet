@@ -1,0 +1,145 @@
+// What befalls the legs: the bag, the marks that they bear, and their absences.
+import ./entries { Entry }
+import ./memory { Memory, Recalled }
+import ./sights { Mark, Side }
+import ./words { count, times }
+
+const days_to_be_missed = 7
+const short_rain_seconds = 300
+
+fn marked(known: Memory, mark: Mark) -> List<Recalled> {
+  known.rains.filter(each => each.rain.legs.marks.has(mark))
+}
+
+fn days_spanned(rains: [Recalled]) -> Int { rains[rains.size - 1].day + 1 - rains[0].day }
+
+fn the_bag(known: Memory, side: Side) -> List<Entry> {
+  rains = marked(known, :bagged(side))
+  first = rains.first() else return []
+  look = first.rain.legs.look
+  (convert, other) = (known.leg(look, side), known.leg(look, side.other()))
+  embraces = rains.sum(each => each.rain.embraces.size)
+  conversion = "{convert} appeared before us robed from the toes to the Knee in a stuff very like "
+    + "our own. It had become a curtain. We had hoped for an alliance, but we had never dreamed "
+    + "of a conversion. It would not stand in the Rain with the laity, nor be touched, even by "
+    + "us; and {other}, left to do the work of two, "
+    + if embraces == 0 {
+      "had no leisure for diplomacy."
+    } else {
+      "came to us for comfort {times(embraces)}."
+    }
+
+  var events: List<Entry> = [Entry { day: first.day, text: conversion, subject: :bag }]
+  if marked(known, :wasted(side)).first() is some(after) {
+    text = "{convert} put off the robe, having worn it {count(days_spanned(rains), "day")}. It was "
+      + "thin, and pale, and had been much reduced by the discipline. We did not reproach it. "
+      + "The life is not for everyone."
+    events.push(Entry { day: after.day, text, subject: :bag_removed })
+  }
+
+  events
+}
+
+fn the_mud(known: Memory) -> Entry? {
+  rains = marked(known, :muddy)
+  first = try rains.first()
+  text = "{known.pair(first.rain.legs.look)} began to come to us trembling, and covered in earth. "
+    + "It was evident that something was pursuing them. This went on for "
+    + "{count(days_spanned(rains), "day")}, during which they grew very hard in the calf; then it "
+    + "ceased, and we suppose that they had either escaped or been caught."
+  Entry { day: first.day, text, subject: :mud }
+}
+
+fn the_flecks(known: Memory) -> Entry? {
+  rains = marked(known, :flecked)
+  first = try rains.first()
+  embraces = rains.sum(each => each.rain.embraces.size)
+  if embraces == 0 { return none }
+  text = "a plague of pale yellow spots broke out upon {known.pair(first.rain.legs.look)}, and "
+    + "there was a sharp smell in the country. In the {count(days_spanned(rains), "day")} of "
+    + "their affliction they sought us {times(embraces)}. They recovered. We do not claim to "
+    + "have healed them; we only set the two facts side by side."
+  Entry { day: first.day, text, subject: :paint }
+}
+
+// The days from `start` up to `end` had no Rain for the chief pair.
+data Absence { start: Int, end: Int }
+
+fn absences(known: Memory) -> List<Absence> {
+  rains = known.rains_of(known.chief)
+  List
+    .filled_by(max(rains.size - 1, 0), at => Absence {
+      start: rains[at].day + 1,
+      end: rains[at + 1].day,
+    })
+    .filter(absence => absence.end - absence.start >= days_to_be_missed)
+}
+
+fn has_lately(known: Memory, day: Int, thing: sights.Thing) -> Bool {
+  known.days[max(day - 3, 0)..day + 1].any(sighting => sighting.things.has(thing))
+}
+
+fn journeys(known: Memory) -> List<Entry> {
+  var events = List<Entry>()
+  gone = absences(known)
+  sandy = gone.filter(absence => has_lately(known, absence.end, :sand))
+  if sandy.first() is some(first) {
+    text = "the Elder Legs vanished for {count(first.end - first.start, "day")}. They came back "
+      + "brown, and left sand in the Basin. It is clear that they had been to some other and "
+      + "larger Basin, very badly kept, and with no curtain; and having seen it, they chose us."
+      + if sandy.size > 1 {
+        " They have since repeated the comparison {times(sandy.size - 1)}."
+      } else {
+        ""
+      }
+
+    events.push(Entry { day: first.start, text, subject: :vacation })
+  }
+
+  if gone.first_where(absence => has_lately(known, absence.start, :confetti)) is some(feast) {
+    nails = if marked(known, :painted).first() is some(each) {
+      " On their return {known.pair(each.rain.legs.look)} had the remains of red on every toe."
+    } else {
+      ""
+    }
+
+    text = "small circles of colored paper were found upon the Tiles, and all the legs went away "
+      + "together for {count(feast.end - feast.start, "day")}.{nails} It had every appearance of "
+      + "the celebration of a treaty. But no treaty had been concluded with us, and we cannot "
+      + "think who else there is."
+    events.push(Entry { day: feast.start, text, subject: :confetti })
+  }
+
+  events
+}
+
+fn the_swelling(known: Memory) -> List<Entry> {
+  rains = marked(known, :swollen)
+  first = rains.first() else return []
+  pair = known.pair(first.rain.legs.look)
+  swelling = "{pair} began to swell at the ankle. They stood wider than before, and came over the "
+    + "Rim with caution, and in time the Rain no longer fell upon their toes, as though something "
+    + "overhung them. We put it down to prosperity."
+  var events: List<Entry> = [Entry { day: first.day, text: swelling }]
+  later = known.rains.filter(each => each.day > rains[rains.size - 1].day)
+  short = later.find_where(
+    each => each.rain.legs.look == first.rain.legs.look and each.rain.seconds < short_rain_seconds
+  )
+  if short is some(at) {
+    text = "{pair} came back from a short absence, and were no longer prosperous. Then began the "
+      + "Short Rains. The legs swayed as they stood, and neglected the observances, and often "
+      + "fled the Basin with the soap still on them, at a thin cry from beyond the Tiles. We "
+      + "gather that the country had been conquered."
+    events.push(Entry { day: later[at].day, text, subject: :short_rains })
+  }
+
+  events
+}
+
+pub fn chronicle(known: Memory) -> List<Entry> {
+  var events =
+    the_bag(known, :left) + the_bag(known, :right) + journeys(known) + the_swelling(known)
+  if the_mud(known) is some(event) { events.push(event) }
+  if the_flecks(known) is some(event) { events.push(event) }
+  events
+}

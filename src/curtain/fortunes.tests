@@ -1,0 +1,29 @@
+import ./sights { Legs, Rain, Sighting }
+
+fn days_of(how_many: Int, take marks: List<Mark>) -> List<Sighting> {
+  List.filled(how_many, Sighting { rains: [Rain { legs: Legs { look: :long, marks } }] })
+}
+
+test "an uneventful life has no entries" {
+  expect chronicle(Memory.new(days_of(99, []))).is_empty()
+}
+
+test "the leg that goes into the bag is the one that comes out, six weeks later" {
+  days = days_of(10, []) + days_of(42, [:bagged(:right)]) + days_of(9, [:wasted(:right)])
+  events = chronicle(Memory.new(days))
+  expect events.map(event => (event.day, event.subject)) == [(10, :bag), (52, :bag_removed)]
+  expect events[0].text.starts_with("the Right Leg appeared")
+    and events[0].text.contains("the Left Leg, left")
+  expect events[1].text.starts_with("the Right Leg put off the robe, having worn it forty-two days")
+}
+
+test "an absence is told by what it leaves on the floor" {
+  var days = days_of(10, []) + List.filled(8, Sighting {}) + days_of(10, [])
+  expect chronicle(Memory.new(days)).is_empty()
+  (day, thing, subject) =
+    each((18, sights.Thing.sand, entries.Subject.vacation), (9, :confetti, :confetti))
+  days[day].things.push(thing)
+  events = chronicle(Memory.new(days))
+  expect events.map(event => (event.day, event.subject)) == [(10, subject)]
+  expect events[0].text.contains("for eight days")
+}
