@@ -8,6 +8,7 @@ import ./gifts
 import ./memory { Memory, Recalled }
 import ./peoples
 import ./fortunes
+import ./alliance
 import ./quill { Quill }
 import ./sights { Sighting }
 import ./words { capitalized, count, ordinal }
@@ -89,7 +90,10 @@ fn conclusion(known: Memory) -> Chapter {
     + "have never once refused it."
   Chapter {
     title: "The Historian's Conclusion",
-    passages: [Passage { day, text: sum, subject: :the_whole_reign }],
+    passages: [
+      Passage { day, text: sum, subject: :the_whole_reign },
+      Passage { day, text: alliance.last_word(known) },
+    ],
   }
 }
 
@@ -98,6 +102,7 @@ fn gather(known: Memory, edit pen: Quill) -> List<Entry> {
   var events = gifts.chronicle(known, edit pen)
   events += peoples.chronicle(known)
   events += fortunes.chronicle(known)
+  events += alliance.chronicle(known)
   events += embassies.chronicle(known, events, edit pen)
   events.sorted_by(event => event.day)
 }

@@ -27,6 +27,10 @@ pub type Subject =
   | vacation
   | confetti
   | short_rains
+  | first_bath
+  | grab
+  | torn_ring
+  | hiding
 
 // `text` follows a date, as in "In the third winter ...", so it begins in lower case.
 pub data Entry { day: Int, text: Text, subject: Subject? = none }

@@ -146,7 +146,7 @@ fn Editor.summary(self) -> Text {
 // Returns the footnote that's printed with this number.
 pub fn Editor.note(edit self, number: Int, day: Int, subject: Subject) -> Text {
   match subject {
-    :ourselves => "Polyethylene, 180 by 180 cm, $6.99. The tap drips once a second."
+    :ourselves => "Clear vinyl, 180 by 180 cm, $6.99. The tap drips once a second."
     :the_whole_reign => @summary()
     :embrace(place) => @embrace(number, day, place)
     :silence(days) => @silence(day, days)
@@ -176,5 +176,10 @@ pub fn Editor.note(edit self, number: Int, day: Int, subject: Subject) -> Text {
     :vacation => "The sea."
     :confetti => "The household acquired a second toaster at about this time."
     :short_rains => @short_rains(day)
+    :first_bath => "Eight centimeters of water, tested with an elbow."
+    :grab => "{date(day)}. The window was shut and the water was off. The editor can find no "
+      + "cause. It appears to have been on purpose."
+    :torn_ring => "The rings are not rated for eleven kilograms."
+    :hiding => "The curtain is transparent."
   }
 }
