@@ -9,6 +9,7 @@ import ./memory { Memory, Recalled }
 import ./peoples
 import ./fortunes
 import ./alliance
+import ./realm
 import ./quill { Quill }
 import ./sights { Sighting }
 import ./words { capitalized, count, ordinal }
@@ -92,6 +93,7 @@ fn conclusion(known: Memory) -> Chapter {
     title: "The Historian's Conclusion",
     passages: [
       Passage { day, text: sum, subject: :the_whole_reign },
+      Passage { day, text: realm.last_word(known) },
       Passage { day, text: alliance.last_word(known) },
     ],
   }
@@ -103,6 +105,7 @@ fn gather(known: Memory, edit pen: Quill) -> List<Entry> {
   events += peoples.chronicle(known)
   events += fortunes.chronicle(known)
   events += alliance.chronicle(known)
+  events += realm.chronicle(known, edit pen)
   events += embassies.chronicle(known, events, edit pen)
   events.sorted_by(event => event.day)
 }

@@ -1,7 +1,7 @@
 // One event, as the curtain tells it.
 pub module
 
-import ./sights { Look, Remedy }
+import ./sights { Cleansing, Hue, Look, Remedy }
 
 // What an entry is about, so that an editor can look into it.
 pub type Subject =
@@ -31,6 +31,12 @@ pub type Subject =
   | grab
   | torn_ring
   | hiding
+  | mildew(Hue)
+  | cleansing(Cleansing)
+  | cold_water
+  | showerhead
+  | packet
+  | packet_returned
 
 // `text` follows a date, as in "In the third winter ...", so it begins in lower case.
 pub data Entry { day: Int, text: Text, subject: Subject? = none }

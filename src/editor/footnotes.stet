@@ -2,7 +2,7 @@
 import time
 import /src/curtain/calendar
 import /src/curtain/entries { Subject }
-import /src/curtain/sights { Look, Remedy }
+import /src/curtain/sights { Hue, Look, Remedy }
 import /src/world/bathroom { Bathing, Decade }
 import ./causes
 
@@ -135,6 +135,13 @@ fn Editor.short_rains(self, day: Int) -> Text {
     + "weighed 3.4 kg."
 }
 
+table species(hue: Hue) -> Str {
+  :pink   => "Serratia marcescens."
+  :black  => "Cladosporium."
+  :gray   => "Aspergillus."
+  :orange => "Rhodotorula."
+}
+
 fn Editor.summary(self) -> Text {
   showers = @bathings(0, calendar.days)
   touched = showers.count(bathing => not bathing.outcome.contacts.is_empty())
@@ -181,5 +188,15 @@ pub fn Editor.note(edit self, number: Int, day: Int, subject: Subject) -> Text {
       + "cause. It appears to have been on purpose."
     :torn_ring => "The rings are not rated for eleven kilograms."
     :hiding => "The curtain is transparent."
+    :mildew(hue) => species(hue)
+    :cleansing(:laundered) => "Warm cycle. It came out {@decade.days[day].grams_cleaned} g lighter."
+    :cleansing(:scrubbed) =>
+      "Bleach, one part in ten. It removed {@decade.days[day].grams_cleaned} g."
+    :cold_water =>
+      "The water heater. Cold water warms no air, and so none rises. The call-out " + "fee was $95."
+    :showerhead => "A new showerhead, giving {bathroom.new_flow} liters a minute in place of "
+      + "{bathroom.old_flow}. The spray drags air down with it."
+    :packet => "Polyester, with a pattern of whales, $14.99."
+    :packet_returned => "Returned for a refund. The youngest member of the household had objected."
   }
 }

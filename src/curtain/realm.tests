@@ -1,0 +1,32 @@
+import ./sights { Legs, Rain, Sighting }
+
+fn told(take days: List<Sighting>) -> List<Entry> {
+  var pen = Quill.new(1)
+  chronicle(Memory.new(days), edit pen)
+}
+
+test "the mildew that's mourned is the one that was there the day before" {
+  events = told([
+    Sighting { mildew: Mildew { hue: :pink, extent: 20 } },
+    Sighting { mildew: Mildew { hue: :pink, extent: 620 } },
+    Sighting { mildew: Mildew { hue: :gray, extent: 0 }, cleansing: :laundered },
+  ])
+  expect events.map(event => (event.day, event.subject))
+    == [(1, :mildew(:pink)), (2, :cleansing(:laundered))]
+  expect events[1].text.contains("the Pink, who had held six parts in ten")
+}
+
+test "a packet that goes is reported, and one that stays is in the last word" {
+  waiting = Sighting { things: [:packet] }
+  expect told([waiting, waiting, Sighting {}]).map(event => event.subject)
+    == [:packet, :packet_returned]
+  expect told([Sighting {}, waiting]).map(event => event.subject) == [:packet]
+  expect last_word(Memory.new([waiting])).contains("The packet still stands")
+  expect not last_word(Memory.new([waiting, Sighting {}])).contains("packet")
+}
+
+test "cold Rains are counted, and no plumber is invented" {
+  cold = Sighting { rains: [Rain { legs: Legs { look: :long }, heat: :cold }] }
+  text = told([cold, cold])[0].text
+  expect text.contains("fell so twice") and not text.contains("priests")
+}
