@@ -32,6 +32,10 @@ pub fn compose(seed: u64) -> Text {
     + centered("Written by itself, with notes by another hand")
     + centered("Bathroom no. {seed}")
   for chapter in chapters {
+    if chapter.age is some(age) {
+      page += "\n\n{centered("* * *")}\n{centered(age.upper_ascii())}"
+    }
+
     page += "\n\n{chapter.title}\n{"-".repeat(chapter.title.char_count())}\n"
     for passage in chapter.passages {
       if passage.subject is some(subject) {

@@ -4,6 +4,7 @@ pub module
 import ./calendar
 import ./embassies
 import ./entries { Entry, Subject }
+import ./eras
 import ./gifts
 import ./memory { Memory, Recalled }
 import ./peoples
@@ -15,7 +16,9 @@ import ./sights { Sighting }
 import ./words { capitalized, count, ordinal }
 
 pub data Passage { day: Int, text: Text, subject: Subject? = none }
-pub data Chapter { title: Text, passages: List<Passage> }
+
+// `age` is the name of the age that the chapter opens.
+pub data Chapter { age: Text? = none, title: Text, passages: List<Passage> }
 
 fn preface(known: Memory) -> Chapter {
   hanging = "We were hung on the first day of spring, from twelve rings, with the creases of our "
@@ -143,11 +146,13 @@ pub fn write(take days: List<Sighting>, seed: u64) -> List<Chapter> {
   known = Memory.new(days)
   var pen = Quill.new(seed), chapters: List<Chapter> = [preface(known)]
   events = gather(known, edit pen)
+  ages = eras.ages(events)
   for year in 1..=calendar.years {
     of_year = events.filter(event => calendar.year(event.day) == year)
     passages = dated(of_year, year, edit pen) + [reckoning(known, year, edit pen)]
-    title = "The {capitalized(ordinal(year))} Year"
-    chapters.push(Chapter { title, passages })
+    var title = "The {capitalized(ordinal(year))} Year"
+    if eras.year_name(events, year) is some(name) { title += ", called the Year of {name}" }
+    chapters.push(Chapter { age: ages[year - 1], title, passages })
   }
 
   chapters + [conclusion(known)]
