@@ -98,7 +98,7 @@ fn beasts(known: Memory, look: Look) -> List<Entry> {
   pair = known.pair(look)
   if known.days_of_call(Call { look, deed: :clawed }).first() is some(raid) {
     account = "{pair} fell upon us without a declaration, and pierced our Hem in many places. "
-      + "Then they sat down and washed, though there was no Rain. We have broken off relations, "
+      + "Then they sat down and washed, though there was no Rain. We have severed relations, "
       + "but they continue to come in."
     events.push(Entry { day: raid, text: account, subject: :pet })
   }

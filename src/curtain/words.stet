@@ -54,7 +54,8 @@ pub fn times(n: Int) -> Text {
 }
 
 pub fn capitalized(text: Str) -> Text {
-  "{text.first_bytes(1).upper_ascii()}{text[min(1, text.size)..]}"
+  initial = text.first_bytes(1)
+  "{initial.upper_ascii()}{text[initial.size..]}"
 }
 
 test number {
@@ -78,3 +79,4 @@ test ordinal {
 
 expect [count(0, "shout"), count(1, "day"), times(2)] == ["no shouts", "one day", "twice"]
 expect capitalized("the Hem") == "The Hem"
+expect capitalized("élan") == "élan"
