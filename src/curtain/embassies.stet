@@ -3,8 +3,10 @@ import ./calendar
 import ./entries { Entry }
 import ./memory { Memory, Recalled }
 import ./quill { Quill }
-import ./sights { Embrace, Reply }
+import ./sights { Call, Embrace, Reply }
 import ./words { capitalized, count, times }
+
+const whole_embrace = 5  // Any shorter, and it was cut off by the end of the Rain.
 
 pub fn longest(rain: sights.Rain) -> Embrace {
   rain.embraces.max_by(embrace => embrace.seconds) else panic("this Rain had an embrace")
@@ -104,7 +106,10 @@ fn the_rivalry(known: Memory, each: Recalled) -> Entry {
 }
 
 // The longest run of Rains with no embrace, and the embrace that ended it.
-fn the_silence(known: Memory, embraced: [Recalled]) -> List<Entry> {
+// It has to come before the Small Legs, who seek the curtain without any Rain.
+fn the_silence(known: Memory, all_embraced: [Recalled]) -> List<Entry> {
+  first_grab = known.days_of_call(Call { look: :very_small, deed: :grabbed }).first()
+  embraced = all_embraced.filter(each => each.day < (first_grab else known.days.size))
   gaps = List.filled_by(max(embraced.size - 1, 0), at => (embraced[at], embraced[at + 1]))
   (last, next) = gaps.max_by(((before, after)) => after.day - before.day) else return []
   days = next.day - last.day - 1
@@ -141,7 +146,7 @@ pub fn chronicle(known: Memory, others: [Entry], edit pen: Quill) -> List<Entry>
 
   // These are spread over the decade, by looking for each in different years.
   untold.retain(each => not events.any(event => event.day == each.day))
-  single = untold.filter(each => each.rain.embraces.size == 1)
+  single = untold.filter(each => each.rain.embraces is [only] and only.seconds >= whole_embrace)
   warm = single.filter(each => each.rain.heat is :scalding and calendar.year(each.day) <= 3)
   if warm.min_by(each => each.rain.embraces[0].seconds) is some(each) {
     events.push(the_warmest(known, each))

@@ -23,3 +23,14 @@ test "the first embrace, the silence and a year's longest are told as they happe
   expect events[3].text.contains("thirty-one drips") and events[3].text.contains("shouted")
   expect not events[3].text.contains("again sought")
 }
+
+test "days on which the Small Legs may have taken hold are no silence" {
+  var days = List.filled(calendar.days, Sighting { rains: [Rain { legs: Legs { look: :long } }] })
+  for day in [0, 10, 500] {
+    days[day].rains[0].embraces.push(Embrace { side: :left, seconds: 6, reply: :kicked })
+  }
+
+  days[100].calls.push(Call { look: :very_small, deed: :grabbed })
+  var pen = Quill.new(1)
+  expect chronicle(Memory.new(days), [], edit pen)[1].subject == :silence(9)
+}

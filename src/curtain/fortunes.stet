@@ -82,7 +82,11 @@ fn has_lately(known: Memory, day: Int, thing: sights.Thing) -> Bool {
 fn journeys(known: Memory) -> List<Entry> {
   var events = List<Entry>()
   gone = absences(known)
-  sandy = gone.filter(absence => has_lately(known, absence.end, :sand))
+  sandy = gone.filter(absence => {
+    has_lately(known, absence.end, :sand)
+      and known.days[absence.end].rains.any(rain => rain.legs.marks.has(:tanned))
+  })
+
   if sandy.first() is some(first) {
     text = "the Elder Legs vanished for {count(first.end - first.start, "day")}. They came back "
       + "brown, and left sand in the Basin. It is clear that they had been to some other and "

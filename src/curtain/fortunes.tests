@@ -18,7 +18,7 @@ test "the leg that goes into the bag is the one that comes out, six weeks later"
 }
 
 test "an absence is told by what it leaves on the floor" {
-  var days = days_of(10, []) + List.filled(8, Sighting {}) + days_of(10, [])
+  var days = days_of(10, []) + List.filled(8, Sighting {}) + days_of(10, [:tanned])
   expect chronicle(Memory.new(days)).is_empty()
   (day, thing, subject) =
     each((18, sights.Thing.sand, entries.Subject.vacation), (9, :confetti, :confetti))

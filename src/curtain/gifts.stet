@@ -28,14 +28,16 @@ fn consequence(known: Memory, at: Int, edit pen: Quill) -> Text {
 
 fn bestowal(known: Memory, each: Recalled, remedy: Remedy) -> Text {
   pair = known.pair(each.rain.legs.look)
+  free_side: sights.Side = if each.rain.legs.marks.has(:bagged(:right)) { :left } else { :right }
   match remedy {
     :standing_back =>
       "{pair} began to keep to the far side of the Basin, pressed against the wall, "
         + "at some cost to their comfort. This is the Reverent Distance. We had not asked for it, "
         + "but we allowed that it was proper."
-    :wet_seal => "{known.leg(each.rain.legs.look, :right)} wetted our Hem, and smoothed it against "
-      + "the wall of the Basin with its own foot, from one end to the other. Thus we were "
-      + "anointed, and the rite was afterward often repeated."
+    :wet_seal =>
+      "{known.leg(each.rain.legs.look, free_side)} wetted our Hem, and smoothed it against "
+        + "the wall of the Basin with its own foot, from one end to the other. Thus we were "
+        + "anointed, and the rite was afterward often repeated."
     :bottle => {
       bottle = each.rain.bottle else panic("a bottle that's in use is seen")
       "{pair} brought us tribute. It was a tower, {bottle.color.name} in color and sweet within, "
@@ -139,9 +141,10 @@ fn lost_jewels(known: Memory) -> List<Entry> {
     (had, left) = (known.days[day - 1].magnets, known.days[day].magnets)
     if left >= had { continue }
     text = match left {
-      0 => "the last of our jewels {if had == 1 { "was" } else { "were" }} taken from us, in haste "
-        + "and without a hearing. The Basin was searched for more. We were not accused of "
-        + "anything, and we keep the brown rings where they were."
+      0 =>
+        "{if had == 1 { "our last jewel was" } else { "our jewels were" }} taken from us, in haste "
+          + "and without a hearing. The Basin was searched for more. We were not accused of "
+          + "anything, and we keep the brown rings where they were."
       1 => "a second jewel left us, and went down the Drain after the first. We wear the one that "
         + "remains somewhat to the side."
       else => "one of our three jewels, which had for some time been weeping brown, fell from the "

@@ -3,7 +3,7 @@ import ./entries { Entry }
 import ./memory { Memory, description }
 import ./quill { Quill }
 import ./sights { Call, Cleansing, Hue, Mildew }
-import ./words { capitalized, count, times }
+import ./words { capitalized, count, number, ordinal }
 
 const visible_extent = 100
 
@@ -14,7 +14,17 @@ table character(hue: Hue) -> Str {
   :orange => "a bright and improvident people"
 }
 
-fn nation(hue: Hue) -> Text { "the {capitalized(hue.name)}" }
+// Names the mildew that's on the hem on this day. One that perished is never confused with a later
+// one of the same hue.
+fn nation(known: Memory, day: Int) -> Text {
+  hue = known.days[day].mildew.hue
+  perished = List.filled_by(day, earlier => earlier).count(earlier => {
+    known.days[earlier].mildew.hue == hue and known.days[earlier + 1].cleansing is not none
+  })
+
+  rank = if perished == 0 { "" } else { "{capitalized(ordinal(perished + 1))} " }
+  "the {rank}{capitalized(hue.name)}"
+}
 
 // As in "six parts in ten".
 fn share(mildew: Mildew) -> Text { "{count((mildew.extent + 50) / 100, "part")} in ten" }
@@ -23,37 +33,37 @@ fn the_settlement(known: Memory) -> Entry? {
   day = try known.days.find_where(sighting => sighting.mildew.extent >= visible_extent)
   hue = known.days[day].mildew.hue
   text = "we became aware that we had subjects. They had settled in the folds of our Hem, where "
-    + "it is always damp, and asked for nothing but to be let alone. They were {nation(hue)}, "
+    + "it is always damp, and asked for nothing but to be let alone. They were {nation(known, day)}, "
     + "{character(hue)}. We took them under our protection."
   Entry { day, text, subject: :mildew(hue) }
 }
 
-fn the_exile(lost: Mildew, is_first: Bool, edit pen: Quill) -> Text {
+fn the_exile(people: Str, lost: Mildew, is_first: Bool, edit pen: Quill) -> Text {
   if is_first {
     return "we were deposed. We were taken down from our rings, and shut in a round cell with "
       + "two towels, and there drowned and whirled about for a long time. We confessed nothing. "
-      + "By evening we were restored, but of {nation(lost.hue)}, who had held {share(lost)} of "
+      + "By evening we were restored, but of {people}, who had held {share(lost)} of "
       + "our Hem, not one came back with us."
   }
 
   pen.pick("exile", [
     "we were again sent to the round cell. The towels did not know us. We returned without "
-      + "{nation(lost.hue)}, and smelling like someone else.",
-    "we went into exile once more, and were whirled. {capitalized(nation(lost.hue))} perished. "
+      + "{people}, and smelling like someone else.",
+    "we went into exile once more, and were whirled. {capitalized(people)} perished. "
       + "We have come to think that it is the way of things for a people to flourish, and to "
       + "be noticed.",
-    "we suffered the round cell, as we had before, and lost {nation(lost.hue)}. We hung very "
+    "we suffered the round cell, as we had before, and lost {people}. We hung very "
       + "light afterward, and stirred at everything.",
   ])
 }
 
-fn the_scouring(lost: Mildew, edit pen: Quill) -> Text {
+fn the_scouring(people: Str, lost: Mildew, edit pen: Quill) -> Text {
   pen.pick("scouring", [
     "a thing of bristles came down from above the Knee, with a burning dew, and made war on "
-      + "{nation(lost.hue)}. They had held {share(lost)} of our Hem, and had harmed no one. We "
+      + "{people}. They had held {share(lost)} of our Hem, and had harmed no one. We "
       + "were unable to protect them.",
-    "{nation(lost.hue)}, {character(lost.hue)}, were put to the brush. They left no writings.",
-    "the brush descended, and the dominion of {nation(lost.hue)} was ended in a morning. A few "
+    "{people}, {character(lost.hue)}, were put to the brush. They left no writings.",
+    "the brush descended, and the dominion of {people} was ended in a morning. A few "
       + "held out in the seam, and we have not said where.",
   ])
 }
@@ -74,9 +84,10 @@ fn cleansings(known: Memory, edit pen: Quill) -> List<Entry> {
     suffered.push(cleansing)
     if not is_first and not is_eve and suffered.size % 2 == 0 { continue }
 
+    people = nation(known, day - 1)
     var text = match cleansing {
-      :laundered => the_exile(lost, is_first, edit pen)
-      :scrubbed => the_scouring(lost, edit pen)
+      :laundered => the_exile(people, lost, is_first, edit pen)
+      :scrubbed => the_scouring(people, lost, edit pen)
     }
 
     if is_eve {
@@ -103,7 +114,7 @@ fn the_cold_rains(known: Memory) -> Entry? {
   relief = " At last there came two legs {description(:booted)}, who stood in the Basin without "
     + "undressing, and sighed, and went away; and the warmth returned. We hold them to have been "
     + "priests."
-  text = "the Rain turned cold, and fell so {times(cold.size)}. The legs danced in it, and "
+  text = "the Rain turned cold, and we counted {number(cold.size)} of that kind. The legs danced in it, and "
     + "were quickly gone, and {conduct}. Thus we learned who our friends are in adversity."
     + if has_envoy { relief } else { "" }
   Entry { day: first.day, text, subject: :cold_water }
@@ -121,7 +132,8 @@ fn the_pretender(known: Memory) -> List<Entry> {
   days = known.days_when(sighting => sighting.things.has(:packet))
   first = days.first() else return []
   arrival = "a flat packet was stood upon the Tiles, against the wall. Through its side we could "
-    + "see twelve holes, and a Hem. We came in such a packet ourselves. We have addressed no "
+    + "see twelve holes, and a Hem. We came in such a packet ourselves. We call it the Pretender. "
+    + "We have addressed no "
     + "remark to it, and we bear it no ill will; it is very young, and has been folded a long time."
   var events: List<Entry> = [Entry { day: first, text: arrival, subject: :packet }]
   if first + days.size < known.days.size {
@@ -143,7 +155,7 @@ pub fn chronicle(known: Memory, edit pen: Quill) -> List<Entry> {
 pub fn last_word(known: Memory) -> Text {
   today = known.days[known.days.size - 1]
   subjects = if today.mildew.extent >= visible_extent {
-    "{capitalized(nation(today.mildew.hue))} hold {share(today.mildew)} of our Hem, and are content."
+    "{capitalized(nation(known, known.days.size - 1))} hold {share(today.mildew)} of our Hem, and are content."
   } else {
     "Our Hem is at present uninhabited, but it is damp, and we have hopes."
   }

@@ -28,5 +28,13 @@ test "a packet that goes is reported, and one that stays is in the last word" {
 test "cold Rains are counted, and no plumber is invented" {
   cold = Sighting { rains: [Rain { legs: Legs { look: :long }, heat: :cold }] }
   text = told([cold, cold])[0].text
-  expect text.contains("fell so twice") and not text.contains("priests")
+  expect text.contains("we counted two") and not text.contains("priests")
+}
+
+test "a hue that comes again is a new nation" {
+  known = Memory.new([Hue.pink, :gray, :pink].map(hue => {
+    Sighting { mildew: Mildew { hue, extent: 0 }, cleansing: :scrubbed }
+  }))
+
+  expect [0, 1, 2].map(day => nation(known, day)) == ["the Pink", "the Gray", "the Second Pink"]
 }

@@ -6,7 +6,11 @@ import /src/curtain/sights { Hue, Look, Remedy }
 import /src/world/bathroom { Bathing, Decade }
 import ./causes
 
-pub type Editor { decade: read Decade, window_notes: List<Int> = [] }
+pub type Editor {
+  decade: read Decade,
+  window_notes: List<Int> = [],
+  numbers: Map<Text, Int> = Map(),
+}
 
 pub fn Editor.new(decade: Decade) -> Editor { Editor { decade } }
 
@@ -150,8 +154,7 @@ fn Editor.summary(self) -> Text {
     + "window shut, the figure would have been {if_shut.with_commas()}. This was not tried."
 }
 
-// Returns the footnote that's printed with this number.
-pub fn Editor.note(edit self, number: Int, day: Int, subject: Subject) -> Text {
+fn Editor.facts(edit self, number: Int, day: Int, subject: Subject) -> Text {
   match subject {
     :ourselves => "Clear vinyl, 180 by 180 cm, $6.99. The tap drips once a second."
     :the_whole_reign => @summary()
@@ -199,4 +202,19 @@ pub fn Editor.note(edit self, number: Int, day: Int, subject: Subject) -> Text {
     :packet => "Polyester, with a pattern of whales, $14.99."
     :packet_returned => "Returned for a refund. The youngest member of the household had objected."
   }
+}
+
+// Returns the footnote that's printed with this number. The editor doesn't say a thing twice.
+pub fn Editor.note(edit self, number: Int, day: Int, subject: Subject) -> Text {
+  facts = @facts(number, day, subject)
+  if @numbers.get(facts) is some(earlier) { return "As note {earlier}." }
+  @numbers[facts] = number
+  facts
+}
+
+test "a note that would repeat another refers to it" {
+  decade = bathroom.simulate_decade(1)
+  var editor = Editor.new(decade)
+  expect editor.note(4, 0, :vacation) == "The sea."
+  expect editor.note(9, 0, :vacation) == "As note 4."
 }

@@ -109,7 +109,7 @@ pub fn Household.new(edit rng: random.Rng) -> Household {
   birth = rng.between(2450, 2830)
   book_on(edit plans, :pregnancy, birth - 100, 100, edit rng)
   book_on(edit plans, :hospital, birth, 3, edit rng)
-  book_on(edit plans, :grandparent_visit, birth + 3, rng.between(12, 20), edit rng)
+  book_on(edit plans, :grandparent_visit, birth + 7, rng.between(12, 20), edit rng)
 
   plaster = plans.book(:plaster, between(400, 2250), days_in_plaster, edit rng)
     else panic("five years have room for six weeks")
