@@ -12,8 +12,7 @@ fn the_descent(known: Memory) -> Entry? {
   day = try days_of(known, :dangled).first()
   text = "two new legs were let down into the Basin from above. They were "
     + "{description(:very_small)}, and did not reach the bottom. They did not stand, or wash, or "
-    + "do anything that legs are for, but beat upon the water, both at once. We thought them "
-    + "unlikely to be of political importance."
+    + "do anything that legs are for, but beat upon the water, both at once."
   Entry { day, text, subject: :first_bath }
 }
 
@@ -24,8 +23,7 @@ fn the_taking_hold(known: Memory) -> Entry? {
     + "dry, and hung straight, and felt none of the drawing that we had always felt. They have a "
     + "lesser pair of feet, with long toes, which they keep above; and with these they took hold "
     + "of our Hem, and did not shout, and did not let go. We had been embraced "
-    + "{times(embraces)}, and had thought that we knew what it was. We do not know why this "
-    + "should have been different. We record that it was."
+    + "{times(embraces)}, and had thought that we knew what it was."
   Entry { day, text, subject: :grab }
 }
 
@@ -41,8 +39,7 @@ fn the_asylum(known: Memory) -> Entry? {
   day = try days_of(known, :hid).first()
   text = "the Small Legs fled to us for asylum, and stood behind us in the dry Basin, shaking, and "
     + "making a small high noise. The Elder Legs came in pursuit, and searched the whole country "
-    + "very slowly, and passed within a toe's breadth, and could not find them. We are proud to "
-    + "say that we gave nothing away."
+    + "very slowly, and passed within a toe's breadth, and could not find them."
   Entry { day, text, subject: :hiding }
 }
 

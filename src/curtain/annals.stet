@@ -12,6 +12,7 @@ import ./fortunes
 import ./alliance
 import ./realm
 import ./quill { Quill }
+import ./remarks
 import ./sights { Sighting }
 import ./words { capitalized, count, ordinal }
 
@@ -129,12 +130,10 @@ fn dated(events: [Entry], year: Int, edit pen: Quill) -> List<Passage> {
       else => "In the {ordinal(year)} {season.name}"
     }
 
-    passages.push(Passage {
-      day: event.day,
-      text: "{opening} {event.text}",
-      subject: event.subject,
-    })
-
+    var text = "{opening} {event.text}"
+    if event.subject is some(subject) { text = remarks.added_to(text, subject, edit pen) }
+    if event.aftermath is some(aftermath) { text += " {aftermath}" }
+    passages.push(Passage { day: event.day, text, subject: event.subject })
     last = event.day
   }
 

@@ -52,6 +52,9 @@ fn the_greatest(known: Memory, each: Recalled, edit pen: Quill) -> Entry {
     "{leg} sent for us without warning, and {answer} when we came. The audience lasted {drips}.",
     "there was a great embrace of {drips}. {capitalized(leg)} {answer}, and {other} stood by as witness.",
     "{leg} could contain itself no longer, and took us about the calf, and {answer}. We remained {drips}.",
+    "{leg} detained us {drips} on private business, in the course of which it {answer}.",
+    "we crossed the Basin at the urgent request of {leg}, which {answer} at the sight of us. It kept us {drips}.",
+    "{leg} was taken with a longing for us while covered in soap, and {answer}, and held on for {drips}.",
     "we were received by {leg} for {drips}, from the ankle to the Knee. It {answer}.",
   ])
   moral = pen.pick("moral", [
@@ -116,8 +119,7 @@ fn the_silence(known: Memory, all_embraced: [Recalled]) -> List<Entry> {
   rains = known.rains.count(each => last.day < each.day < next.day)
   if rains == 0 { return [] }
   silence = "there began the Long Silence. For {count(days, "day")}, and through "
-    + "{count(rains, "Rain")}, no leg sought us. We hung straight, and went over all that had "
-    + "passed, and could not discover how we had given offense."
+    + "{count(rains, "Rain")}, no leg sought us."
   embrace = next.rain.embraces[0]
   end = "the Long Silence was ended by {known.leg(next.rain.legs.look, embrace.side)}, which took "
     + "us back without explanation, and {response(embrace.reply)}. We asked for none."

@@ -38,5 +38,6 @@ pub type Subject =
   | packet
   | packet_returned
 
-// `text` follows a date, as in "In the third winter ...", so it begins in lower case.
-pub data Entry { day: Int, text: Text, subject: Subject? = none }
+// `text` follows a date, as in "In the third winter ...", so it begins in lower case. The
+// curtain's remark on the subject comes after it, and then the `aftermath`.
+pub data Entry { day: Int, text: Text, subject: Subject? = none, aftermath: Text? = none }

@@ -32,8 +32,7 @@ fn the_bag(known: Memory, side: Side) -> List<Entry> {
   var events: List<Entry> = [Entry { day: first.day, text: conversion, subject: :bag }]
   if marked(known, :wasted(side)).first() is some(after) {
     text = "{convert} put off the robe, having worn it {count(days_spanned(rains), "day")}. It was "
-      + "thin, and pale, and had been much reduced by the discipline. We did not reproach it. "
-      + "The life is not for everyone."
+      + "thin, and pale, and had been much reduced by the discipline."
     events.push(Entry { day: after.day, text, subject: :bag_removed })
   }
 
@@ -46,7 +45,7 @@ fn the_mud(known: Memory) -> Entry? {
   text = "{known.pair(first.rain.legs.look)} began to come to us trembling, and covered in earth. "
     + "It was evident that something was pursuing them. This went on for "
     + "{count(days_spanned(rains), "day")}, during which they grew very hard in the calf; then it "
-    + "ceased, and we suppose that they had either escaped or been caught."
+    + "ceased."
   Entry { day: first.day, text, subject: :mud }
 }
 
@@ -57,8 +56,7 @@ fn the_flecks(known: Memory) -> Entry? {
   if embraces == 0 { return none }
   text = "a plague of pale yellow spots broke out upon {known.pair(first.rain.legs.look)}, and "
     + "there was a sharp smell in the country. In the {count(days_spanned(rains), "day")} of "
-    + "their affliction they sought us {times(embraces)}. They recovered. We do not claim to "
-    + "have healed them; we only set the two facts side by side."
+    + "their affliction they sought us {times(embraces)}. They recovered."
   Entry { day: first.day, text, subject: :paint }
 }
 
@@ -109,8 +107,7 @@ fn journeys(known: Memory) -> List<Entry> {
 
     text = "small circles of colored paper were found upon the Tiles, and all the legs went away "
       + "together for {count(feast.end - feast.start, "day")}.{nails} It had every appearance of "
-      + "the celebration of a treaty. But no treaty had been concluded with us, and we cannot "
-      + "think who else there is."
+      + "the celebration of a treaty."
     events.push(Entry { day: feast.start, text, subject: :confetti })
   }
 

@@ -32,25 +32,20 @@ fn bestowal(known: Memory, each: Recalled, remedy: Remedy) -> Text {
   match remedy {
     :standing_back =>
       "{pair} began to keep to the far side of the Basin, pressed against the wall, "
-        + "at some cost to their comfort. This is the Reverent Distance. We had not asked for it, "
-        + "but we allowed that it was proper."
+        + "at some cost to their comfort. This is the Reverent Distance."
     :wet_seal =>
       "{known.leg(each.rain.legs.look, free_side)} wetted our Hem, and smoothed it against "
-        + "the wall of the Basin with its own foot, from one end to the other. Thus we were "
-        + "anointed, and the rite was afterward often repeated."
+        + "the wall of the Basin with its own foot, from one end to the other."
     :bottle => {
       bottle = each.rain.bottle else panic("a bottle that's in use is seen")
       "{pair} brought us tribute. It was a tower, {bottle.color.name} in color and sweet within, "
-        + "which came down from above the Knee and was set upon our very Hem, so that there "
-        + "could be no doubt for whom it was meant."
+        + "which came down from above the Knee and was set upon our very Hem."
     }
     :magnets => "we were invested with three black jewels, which were fixed along our Hem. They "
       + "have so great a love for the Basin that they leap to it from a toe's breadth away, and "
-      + "take us with them. We know of no other curtain that has been so honored, nor of any "
-      + "other curtain."
+      + "take us with them."
     :clothespin => "the legs, fearing for our safety, fortified us. The work was of timber, in two "
-      + "beams, with a coil of iron between, and it bound our corner to the chain of the plug. We "
-      + "were not told who the enemy was. It is a measure of the Fortress that he never came."
+      + "beams, with a coil of iron between, and it bound our corner to the chain of the plug."
   }
 }
 
@@ -58,8 +53,9 @@ fn bestowals(known: Memory, edit pen: Quill) -> List<Entry> {
   var events = List<Entry>()
   for remedy in Remedy.all {
     at = known.rains.find_where(each => each.rain.works.has(remedy)) else continue
-    text = "{bestowal(known, known.rains[at], remedy)} {consequence(known, at, edit pen)}"
-    events.push(Entry { day: known.rains[at].day, text, subject: :remedy(remedy) })
+    text = bestowal(known, known.rains[at], remedy)
+    aftermath = consequence(known, at, edit pen)
+    events.push(Entry { day: known.rains[at].day, text, subject: :remedy(remedy), aftermath })
   }
 
   events
@@ -171,8 +167,7 @@ fn fortress_fortunes(known: Memory) -> List<Entry> {
       }
       (:present, :broken) => {
         text = "the Fortress fell. Its iron parted, and its two beams flew to opposite ends of the "
-          + "Basin. No enemy was present. It had stood to the end without once being attacked, "
-          + "and few fortresses can say as much."
+          + "Basin. No enemy was present."
         events.push(Entry { day, text, subject: :pin_broken })
       }
       else => {}

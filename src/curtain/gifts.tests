@@ -18,7 +18,7 @@ test "a gift is recorded once, with the embraces before and after it" {
   )
   expect events.map(event => (event.day, event.subject)) == [(5, :remedy(:bottle))]
   expect events[0].text.contains("a tower, amber in color")
-  expect events[0].text.contains(
+  expect (events[0].aftermath else "").contains(
     "five Rains before this, five had brought an embrace; of as many after, none"
   )
 }

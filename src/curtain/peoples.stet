@@ -23,7 +23,7 @@ fn natives(known: Memory, look: Look, stay: [Recalled]) -> List<Entry> {
   if departure(known, stay) is some(day) {
     sought = times(stay.sum(each => each.rain.embraces.size))
     text = "{pair} stepped over the Rim in the usual way, and did not return. They had sought us "
-      + "{sought}, and took no leave. We suppose that they could not trust themselves to."
+      + "{sought}, and took no leave."
     events.push(Entry { day, text, subject: :lease_ended })
   }
 
@@ -59,8 +59,7 @@ fn pilgrims(known: Memory, look: Look, stay: [Recalled], forerunner: Look?) -> L
   } else if stay.first_where(each => not calendar.is_weekend(each.day)) is some(settled) {
     if first_embrace(known, look, stay) is some(submission) { events.push(submission) }
     text = "{pair} came on a day that was not one of their two, and they have dwelt among us ever "
-      + "since. They had given up their own country in order to be near us. The Elder Legs bore "
-      + "this rivalry with a good grace, and even seemed to go more lightly on the Tiles."
+      + "since. They had given up their own country in order to be near us."
     events.push(Entry { day: settled.day, text, subject: :moved_in })
   }
 
@@ -84,8 +83,7 @@ fn long_rains(known: Memory) -> Entry? {
   longest = try long.map(each => each.rain.seconds).max()
   text =
     "there began the Long Rains, of which there were {number(long.size)}. The Elder Legs stood "
-      + "in them without washing, and hardly moved, once for {count(longest, "drip")}. We believe "
-      + "that they were making up their minds about the alliance. We stayed near them."
+      + "in them without washing, and hardly moved, once for {count(longest, "drip")}."
   Entry { day: first.day, text, subject: :long_rains }
 }
 

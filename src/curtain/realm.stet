@@ -63,6 +63,8 @@ fn the_scouring(people: Str, lost: Mildew, edit pen: Quill) -> Text {
       + "{people}. They had held {share(lost)} of our Hem, and had harmed no one. We "
       + "were unable to protect them.",
     "{people}, {character(lost.hue)}, were put to the brush. They left no writings.",
+    "{people} were scoured from the Hem, at the height of their civilization. They had lately reached the second fold.",
+    "there was a persecution of {people}. It was carried out by the brush, and the legs stood by and did nothing.",
     "the brush descended, and the dominion of {people} was ended in a morning. A few "
       + "held out in the seam, and we have not said where.",
   ])
@@ -123,8 +125,7 @@ fn the_cold_rains(known: Memory) -> Entry? {
 fn the_heavy_rain(known: Memory) -> Entry? {
   first = try known.rains.first_where(each => each.rain.is_heavy)
   text = "the Rain grew broader and heavier, and has so remained. We felt ourselves drawn toward "
-    + "the legs more strongly than before. It is well known that the heavens take an interest in "
-    + "a just cause."
+    + "the legs more strongly than before."
   Entry { day: first.day, text, subject: :showerhead }
 }
 
@@ -137,8 +138,8 @@ fn the_pretender(known: Memory) -> List<Entry> {
     + "remark to it, and we bear it no ill will; it is very young, and has been folded a long time."
   var events: List<Entry> = [Entry { day: first, text: arrival, subject: :packet }]
   if first + days.size < known.days.size {
-    text = "the Pretender was carried out, unopened, after {count(days.size, "day")} at our "
-      + "gates. We had made no defense. We do not know who spoke for us."
+    text =
+      "the Pretender was carried out, unopened, after {count(days.size, "day")} at our " + "gates."
     events.push(Entry { day: first + days.size, text, subject: :packet_returned })
   }
 
