@@ -13,7 +13,14 @@ fn embraced(rains: [Recalled]) -> Int { rains.count(each => not each.rain.embrac
 fn consequence(known: Memory, at: Int, edit pen: Quill) -> Text {
   span = min(min(at, known.rains.size - at), rains_compared)
   (before, after) = (embraced(known.rains[at - span..at]), embraced(known.rains[at..at + span]))
-  if after >= before { return "Their attentions continued undiminished." }
+  if after >= before {
+    return pen.pick("no fewer embraces", [
+      "Their attentions continued undiminished.",
+      "They sought us no less than before, the season being favorable.",
+      "It did nothing to cool their regard.",
+    ])
+  }
+
   figures = "Of the {count(span, "Rain")} before this, {number(before)} had brought an embrace; of "
     + "as many after, {if after == 0 { "none" } else { number(after) }}."
   reason = pen.pick("fewer embraces", [

@@ -96,7 +96,7 @@ table item(remedy: Remedy) -> Str {
   :clothespin    => "A clothespin."
 }
 
-const trial_showers = 200
+const trial_showers = 300
 
 // Replays the first showers in which a countermeasure was used, without it.
 fn Editor.trial(self, day: Int, remedy: Remedy) -> Text {

@@ -56,3 +56,7 @@ test "people and objects keep their histories, and the countermeasures work" (se
 test "every recorded embrace is what that shower's air and water give" {
   for bathing in simulate_decade(1).bathings() { expect bathing.outcome == bathing.shower.run() }
 }
+
+test "in bathrooms where a light bottle or a late seal once changed nothing, they work" {
+  check_remedies(simulate_decade(each(u64(79), 715)))
+}

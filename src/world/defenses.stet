@@ -43,8 +43,10 @@ fn give(length_mm: Int, load_grams: Int) -> Int {
 }
 
 pub fn Defenses.rig(self) -> Rig {
-  seal = if @is_sealed { 320 } else { 0 }
-  friction = @bottle_grams  // About a millipascal for each gram, on wet enamel.
+  seal = if @is_sealed { 380 } else { 0 }
+
+  // Even an empty bottle wedges the hem, and each gram adds about a millipascal of friction.
+  friction = if @bottle_grams > 0 { 160 + @bottle_grams } else { 0 }
   grip = @magnets * (170 - @rust)
   pinch = if @is_pinned { 260 } else { 0 }
   free_length = if @is_pinned { 1250 } else { 1700 }

@@ -66,5 +66,6 @@ pub fn Lessons.learn(edit self, role: Role, embraces: [Embrace]) -> Remedy? {
   @vexed = 0
   @showers = 0
   @known += 1
+  care = most_diligence  // Anybody is keen on an idea of their own.
   @ideas[@known - 1]
 }

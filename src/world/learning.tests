@@ -36,3 +36,12 @@ test "a veteran is careful, a newcomer isn't, and a quiet spell makes the vetera
   for _ in 0..100 { _ = lessons.learn(:tenant, []) }
   expect times_bothered(lessons, :tenant, :bottle) < 30
 }
+
+test "whoever has an idea is keen on it" {
+  var lessons = fresh(1)
+  while lessons.learn(:tenant, [shout]) is none {
+    for _ in 0..20 { _ = lessons.learn(:tenant, []) }
+  }
+
+  expect times_bothered(lessons, :tenant, lessons.ideas[0]) > 85
+}
