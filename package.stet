@@ -6,3 +6,4 @@ folder src/curtain trusted
 // All that this program may access.
 limits src/main.stet
   may edit $--out
+  only src/main may use ports
