@@ -37,7 +37,7 @@ test "the window isn't blamed for what would have happened anyway" {
 
 test "the cause is usually an open window" {
   bathings = bathroom.simulate_decade(1).days.flat_map(day => day.bathings)
-  embraced = bathings.filter(bathing => not bathing.outcome.contacts.is_empty())
+  embraced = bathings.filter(bathing => not bathing.outcome.embraces.is_empty())
   windows = embraced.filter(bathing => blame(bathing.shower) == :window)
   expect embraced.size / 2 < windows.size < embraced.size
   expect windows.all(bathing => bathing.shower.conditions.window_cm > 0)

@@ -102,7 +102,7 @@ const trial_showers = 300
 fn Editor.trial(self, day: Int, remedy: Remedy) -> Text {
   using = @bathings(day, calendar.days).filter(bathing => bathing.shower.defenses.uses(remedy))
   showers = using.first_items(trial_showers)
-  with_it = showers.count(bathing => not bathing.outcome.contacts.is_empty())
+  with_it = showers.count(bathing => not bathing.outcome.embraces.is_empty())
   without = showers.count(bathing => bathing.shower.without(remedy).has_contact())
   "{item(remedy)} In its first {showers.size} showers there was contact in {with_it}. Without it, "
     + "there would have been in {without}."
@@ -148,7 +148,7 @@ table species(hue: Hue) -> Str {
 
 fn Editor.summary(self) -> Text {
   showers = @bathings(0, calendar.days)
-  touched = showers.count(bathing => not bathing.outcome.contacts.is_empty())
+  touched = showers.count(bathing => not bathing.outcome.embraces.is_empty())
   if_shut = showers.count(bathing => causes.but_for(bathing.shower, :window).has_contact())
   "There was contact in {touched.with_commas()} of {showers.size.with_commas()} showers. With the "
     + "window shut, the figure would have been {if_shut.with_commas()}. This was not tried."

@@ -15,7 +15,6 @@ import ./weather { Weather }
 pub data Bathing { role: Role, legs: Legs, shower: Shower, outcome: Outcome, shampoo: Color }
 
 pub data Day {
-  weather: Weather,
   cleansing: Cleansing?,
   grams_cleaned: Int,
   mildew: Mildew,
@@ -112,7 +111,7 @@ fn Bathroom.bathe(edit self, role: Role, day: Int, outside: Weather) -> Bathing 
   taken = Shower { conditions, stance, defenses, seed: @rng.next() }
   outcome = taken.run()
   @growth.dampen(conditions.window_cm > 0, edit @rng)
-  _ = @lessons.learn(role, outcome.contacts.map(contact => contact.embrace))
+  _ = @lessons.learn(role, outcome.embraces)
   Bathing { role, legs: @home.legs(role, day), shower: taken, outcome, shampoo: @shampoo.color }
 }
 
@@ -159,7 +158,6 @@ fn Bathroom.live(edit self, day: Int, outside: Weather) -> Day {
   calls = callers.calls(@home, day, @has_torn_ring, edit @rng)
   if calls.any(call => call.deed is :tore_ring) { @has_torn_ring = true }
   Day {
-    weather: outside,
     cleansing,
     grams_cleaned,
     mildew: @growth.mildew,

@@ -39,7 +39,7 @@ fn check_remedies(decade: Decade) {
   for remedy in Remedy.all {
     using = decade.bathings().filter(bathing => bathing.shower.defenses.uses(remedy))
     trial = using.first_items(300)
-    with_it = trial.count(bathing => not bathing.outcome.contacts.is_empty())
+    with_it = trial.count(bathing => not bathing.outcome.embraces.is_empty())
     expect with_it < trial.count(bathing => bathing.shower.without(remedy).has_contact())
   }
 }

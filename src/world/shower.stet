@@ -14,8 +14,7 @@ pub data Stance {
 // All that decides a shower. Run it again with one field changed to see what that field did.
 pub data Shower { conditions: Conditions, stance: Stance, defenses: Defenses, seed: u64 }
 
-pub data Contact { at_second: Size, embrace: Embrace }
-pub data Outcome { contacts: List<Contact>, has_bottle_fallen: Bool }
+pub data Outcome { embraces: List<Embrace>, has_bottle_fallen: Bool }
 
 const farthest_shuffle = 110
 const seconds_between_turns = 70
@@ -66,7 +65,7 @@ pub fn Shower.run(self) -> Outcome {
     is_bare: @stance.bagged != steps[second].nearer,
   })
 
-  var defenses = @defenses, contacts = List<Contact>(), from = 0
+  var defenses = @defenses, embraces = List<Embrace>(), from = 0
   while from < instants.size {
     rig = defenses.rig()
     cling = hem.first_cling(instants[from..], rig)
@@ -77,15 +76,14 @@ pub fn Shower.run(self) -> Outcome {
     at = until - 1
     seconds = seconds_to_peel(breaths[at..])
     answer = reply(breaths[at].plastic, seconds, @stance.jumpiness)
-    embrace = Embrace { side: steps[at].nearer, seconds, reply: answer }
-    contacts.push(Contact { at_second: at, embrace })
+    embraces.push(Embrace { side: steps[at].nearer, seconds, reply: answer })
     from = at + seconds + wary_seconds
   }
 
-  Outcome { contacts, has_bottle_fallen: defenses.bottle_grams < @defenses.bottle_grams }
+  Outcome { embraces, has_bottle_fallen: defenses.bottle_grams < @defenses.bottle_grams }
 }
 
-pub fn Shower.has_contact(self) -> Bool { not @run().contacts.is_empty() }
+pub fn Shower.has_contact(self) -> Bool { not @run().embraces.is_empty() }
 
 pub fn Shower.without(self, remedy: sights.Remedy) -> Shower {
   Shower { ..self, defenses: @defenses.without(remedy) }

@@ -53,7 +53,7 @@ test "with the water off there's no embrace, whatever the wind" (shower: Shower)
 test "a bagged leg is never embraced, though the other is" {
   sides = mornings()
     .map(shower => Shower { ..shower, stance: Stance { ..shower.stance, bagged: :left } })
-    .flat_map(shower => shower.run().contacts.map(contact => contact.embrace.side))
+    .flat_map(shower => shower.run().embraces.map(embrace => embrace.side))
   expect sides.has(:right) and not sides.has(:left)
 }
 

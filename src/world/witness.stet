@@ -21,7 +21,7 @@ fn rain(bathing: Bathing) -> Rain {
     works: Remedy.all.filter(remedy => defenses.uses(remedy)),
     bottle: if defenses.uses(:bottle) { bottle } else { none },
     has_bottle_fallen: bathing.outcome.has_bottle_fallen,
-    embraces: bathing.outcome.contacts.map(contact => contact.embrace),
+    embraces: bathing.outcome.embraces,
   }
 }
 
@@ -53,7 +53,7 @@ test "the curtain sees every shower and embrace, and a bottle only when it's on 
     rains = sighting(day).rains
     expect rains.size == day.bathings.size
     for at, bathing in day.bathings {
-      expect rains[at].embraces.size == bathing.outcome.contacts.size
+      expect rains[at].embraces.size == bathing.outcome.embraces.size
       expect (rains[at].bottle is none) == (bathing.shower.defenses.bottle_grams == 0)
     }
   }
