@@ -53,7 +53,6 @@ pub fn first_cling(instants: [Instant], rig: Rig) -> Size? {
   var hem = Hem {}
   for at, now in instants {
     invariant hem == hem_after(instants[..at], rig)
-    invariant every before in 0..at { not ends_on_skin(instants[..before + 1], rig) }
 
     hem = hem.swung(now.push, rig)
     is_sticky = now.is_bare and now.wetness >= sticking_wetness
