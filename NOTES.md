@@ -18,3 +18,14 @@
 6. A footnote tells the truth. When it blames the window, the same shower with the window shut has
    no embrace.
 7. The same seed always gives the same book.
+
+## Other rules
+- The decade runs from March 1, 2014 to February 29, 2024, and a year runs from spring to winter.
+- A footnote is printed under its paragraph. One that would repeat an earlier note refers to it.
+- The suspects for an embrace are tried in this order: the window, the door, standing on one leg, a
+  new showerhead, hot water, warm air. The first whose absence would have prevented it is blamed.
+- Every household has a partner who begins with weekends, a leg in a bag and a child. A roommate, an
+  earlier suitor, a wedding, a pet, a marathon and a new showerhead depend on the seed.
+- The child's grabs aren't counted among a year's embraces.
+- The curtain writes at the end of the decade, so an early entry may mention what it saw later. It
+  can hear and smell, and its wording adds small details that aren't simulated, such as two towels.
