@@ -1,8 +1,8 @@
 // Sets the annals and their footnotes as plain text.
 import unicode/wrapping
-import /src/curtain/annals
+import /src/curtain/annals { Chapter }
 import /src/editor/footnotes { Editor }
-import /src/world/bathroom
+import /src/world/bathroom { Decade }
 import /src/world/witness
 
 const width = 74
@@ -23,9 +23,13 @@ fn footnote(number: Int, text: Str) -> Text {
   label + wrapped(text, width - label.size).join("\n" + " ".repeat(label.size)) + "\n"
 }
 
-pub fn compose(seed: u64) -> Text {
-  decade = bathroom.simulate_decade(seed)
-  chapters = annals.write(decade.days.map(day => witness.sighting(day)), seed)
+// All that the curtain itself writes about a decade.
+pub fn history(decade: Decade, seed: u64) -> List<Chapter> {
+  annals.write(decade.days.map(day => witness.sighting(day)), seed)
+}
+
+// Only the editor is shown the decade.
+pub fn annotated(chapters: [Chapter], decade: Decade, seed: u64) -> Text {
   var editor = Editor.new(decade), notes = 0
   var page = centered("ANNALS OF THE SHOWER CURTAIN")
     + "\n"
@@ -49,4 +53,9 @@ pub fn compose(seed: u64) -> Text {
   }
 
   page
+}
+
+pub fn compose(seed: u64) -> Text {
+  decade = bathroom.simulate_decade(seed)
+  annotated(history(decade, seed), decade, seed)
 }

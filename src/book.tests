@@ -79,7 +79,7 @@ fn check_embraces(passages: [annals.Passage], decade: bathroom.Decade) {
 test "any bathroom's annals are solemn, innocent, in order and complete" (seed: u64) {
   set_time_limit(120s)
   decade = bathroom.simulate_decade(seed)
-  chapters = annals.write(decade.days.map(day => witness.sighting(day)), seed)
+  chapters = history(decade, seed)
   passages = chapters.flat_map(chapter => chapter.passages)
   for passage in passages { check_voice(passage.text) }
   expect passages.map(passage => passage.day).is_sorted()

@@ -1,0 +1,14 @@
+// Checks what a printed book says against what happened.
+import ./reckonings
+import ./record { Audit }
+
+fn check_book(seed: u64) {
+  audit = Audit.new(seed)
+  reckonings.check_dates(audit)
+  reckonings.check_reckonings(audit)
+}
+
+test "any bathroom's book says what happened" (seed: u64) {
+  set_time_limit(300s)
+  check_book(seed)
+}

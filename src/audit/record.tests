@@ -1,0 +1,98 @@
+// Lays a printed book beside the true record of its decade. The audits take their facts from that
+// record, and never from what the curtain or the editor made of it.
+import time
+import /src/book
+import /src/curtain/annals { Chapter }
+import /src/curtain/entries { Subject }
+import /src/world/bathroom { Bathing, Decade }
+
+// A paragraph and its footnote as they were printed, and the day and subject that it's filed under.
+pub data Printed { day: Int, subject: Subject?, text: Text, note: Text? }
+
+pub data Dated { day: Int, bathing: Bathing }
+
+pub data Audit { decade: Decade, showers: List<Dated>, printed: List<Printed> }
+
+pub fn date_of(day: Int) -> time.Date {
+  time.Date { year: 2014, month: 3, day: 1 }.plus_days(day) else panic("it's near the decade")
+}
+
+// A year runs from March to February.
+pub fn year_of(day: Int) -> Int {
+  date = date_of(day)
+  date.year - if date.month >= 3 { 2013 } else { 2014 }
+}
+
+// Also checks that the page has the curtain's words and no others, with each note under its mark.
+fn read_back(page: Str, chapters: [Chapter]) -> List<Printed> {
+  blocks = page.split_text("\n\n").map(block => block.words().list().join(" "))
+  var printed = List<Printed>(), at = 2, notes = 0
+  for chapter in chapters {
+    if chapter.age is some(age) {
+      expect blocks[at..at + 2] == ["* * *", age.upper_ascii()]
+      at += 2
+    }
+
+    expect blocks[at].trim_chars(ascii_set("- ")) == chapter.title
+    at += 1
+    for passage in chapter.passages {
+      var note: Text? = none
+      if passage.subject is none {
+        expect blocks[at] == passage.text
+      } else {
+        notes += 1
+        expect blocks[at] == "{passage.text}[{notes}]"
+        at += 1
+        note = blocks[at].strip_prefix("[{notes}] ")
+        expect note is not none
+      }
+
+      printed.push(Printed { day: passage.day, subject: passage.subject, text: passage.text, note })
+      at += 1
+    }
+  }
+
+  expect at == blocks.size
+  printed
+}
+
+pub fn Audit.new(seed: u64) -> Audit {
+  decade = bathroom.simulate_decade(seed)
+  chapters = book.history(decade, seed)
+  printed = read_back(book.annotated(chapters, decade, seed), chapters)
+  var showers = List<Dated>()
+  for day, record in decade.days {
+    for bathing in record.bathings { showers.push(Dated { day, bathing }) }
+  }
+
+  Audit { decade, showers, printed }
+}
+
+pub fn Audit.saying(self, phrase: Str) -> List<Printed> {
+  @printed.filter(each => each.text.contains(phrase))
+}
+
+pub fn Audit.only_one_saying(self, phrase: Str) -> Printed {
+  found = @saying(phrase)
+  expect found.size == 1
+  found[0]
+}
+
+pub fn Audit.showers_in_year(self, year: Int) -> [Dated] {
+  start = @showers.partition_point(each => year_of(each.day) < year)
+  @showers[start..@showers.partition_point(each => year_of(each.day) <= year)]
+}
+
+// From `start` up to, and not including, `end`.
+pub fn Audit.showers_between(self, start: Int, end: Int) -> [Dated] {
+  first = @showers.partition_point(each => each.day < start)
+  @showers[first..@showers.partition_point(each => each.day < end)]
+}
+
+pub fn embraces_in(showers: [Dated]) -> Int {
+  showers.sum(each => each.bathing.outcome.embraces.size)
+}
+
+pub fn contacts_in(showers: [Dated]) -> Int {
+  showers.count(each => each.bathing.outcome.embraces.size > 0)
+}
