@@ -1,4 +1,5 @@
 // Checks what a printed book says against what happened.
+import ./embraces
 import ./reckonings
 import ./record { Audit }
 
@@ -6,6 +7,8 @@ fn check_book(seed: u64) {
   audit = Audit.new(seed)
   reckonings.check_dates(audit)
   reckonings.check_reckonings(audit)
+  embraces.check_embraces(audit)
+  embraces.check_silence(audit)
 }
 
 test "any bathroom's book says what happened" (seed: u64) {

@@ -76,3 +76,18 @@ test "every number that the curtain writes reads back as itself" {
     expect figure_after("us {words.times(n)}", "us") == n
   }
 }
+
+// The legs that a text names, in order, as in ["Left Leg", "Stout Right"].
+pub fn legs_named(text: Str) -> List<Text> {
+  said = words_of(text)
+  var named = List<Text>()
+  for at, word in said {
+    if word is not "Left" | "Right" { continue }
+    named.push(if said.get(at + 1) == "Leg" { "{word} Leg" } else { "{said[at - 1]} {word}" })
+  }
+
+  named
+}
+
+expect legs_named("The Left Leg kicked, and the Stout Right stood by.")
+  == ["Left Leg", "Stout Right"]

@@ -4,7 +4,9 @@ import time
 import /src/book
 import /src/curtain/annals { Chapter }
 import /src/curtain/entries { Subject }
+import /src/curtain/sights { Deed, Look, Side }
 import /src/world/bathroom { Bathing, Decade }
+import /src/world/household { Role }
 
 // A paragraph and its footnote as they were printed, and the day and subject that it's filed under.
 pub data Printed { day: Int, subject: Subject?, text: Text, note: Text? }
@@ -95,4 +97,26 @@ pub fn embraces_in(showers: [Dated]) -> Int {
 
 pub fn contacts_in(showers: [Dated]) -> Int {
   showers.count(each => each.bathing.outcome.embraces.size > 0)
+}
+
+pub fn Audit.days_of_call(self, look: Look, deed: Deed) -> List<Int> {
+  List.filled_by(@decade.days.size, day => day).filter(day => {
+    @decade.days[day].calls.any(call => call.look == look and call.deed == deed)
+  })
+}
+
+table epithet(look: Look) -> Text {
+  :inked  => "Illustrated"
+  :veined => "Marbled"
+  else    => look.name[..1].upper_ascii() + look.name[1..]
+}
+
+// The curtain names legs by their looks, and the audit by whose they really are.
+pub fn Audit.pair(self, role: Role) -> Text {
+  if role is :tenant { "Elder Legs" } else { "{epithet(@decade.home.person(role).look)} Legs" }
+}
+
+pub fn Audit.leg(self, role: Role, side: Side) -> Text {
+  which = if side is :left { "Left" } else { "Right" }
+  if role is :tenant { "{which} Leg" } else { "{epithet(@decade.home.person(role).look)} {which}" }
 }

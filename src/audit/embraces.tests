@@ -1,0 +1,116 @@
+// The great embraces: who had each, for how long, what they did, and why it's called great.
+import /src/curtain/sights { Embrace }
+import /src/curtain/words
+import ./reading { figure_after, figure_of, legs_named }
+import ./record { Audit, Dated, year_of }
+
+fn has_contact(shower: Dated) -> Bool { shower.bathing.outcome.embraces.size > 0 }
+
+// The first leg that's named is the one that was embraced, and any other is its fellow.
+fn check_leg(audit: Audit, text: Str, shower: Dated, embrace: Embrace) {
+  named = legs_named(text)
+  expect named.first() == audit.leg(shower.bathing.role, embrace.side)
+  fellow = audit.leg(shower.bathing.role, if embrace.side is :left { :right } else { :left })
+  expect named[1..].all(leg => leg == fellow)
+}
+
+fn check_reply(text: Str, embrace: Embrace) {
+  expect text.contains("shouted") == (embrace.reply is :shouted)
+  expect text.contains("kicked") == (embrace.reply is :kicked)
+  expect text.contains("stood quite still") == (embrace.reply is :bore_it)
+}
+
+fn check_greatest(audit: Audit, text: Str, shower: Dated) {
+  of_year = audit.showers_in_year(year_of(shower.day))
+  longest = of_year.flat_map(each => each.bathing.outcome.embraces.map(embrace => embrace.seconds))
+  expect figure_of(text, "drip") == longest.max()
+
+  greatest = shower.bathing.outcome.embraces.first_where(
+    embrace => embrace.seconds == longest.max()
+  ) else panic("this shower doesn't have its year's longest embrace")
+  check_leg(audit, text, shower, greatest)
+  check_reply(text, greatest)
+  if text.contains("sought our embrace") {
+    had_before = audit.showers_between(0, shower.day).any(each => {
+      each.bathing.role == shower.bathing.role
+        and each.bathing.outcome.embraces.any(embrace => embrace.side == greatest.side)
+    })
+
+    expect text.contains("again sought") == had_before
+  }
+}
+
+fn check_embrace(audit: Audit, text: Str, shower: Dated) {
+  (role, embraces) = (shower.bathing.role, shower.bathing.outcome.embraces)
+  expect embraces.size > 0
+  if text.contains("Great Congress") {
+    expect figure_after(text, "{audit.pair(role)} sought us") == embraces.size and embraces.size > 2
+  } else if text.contains("We feared a war") {
+    expect legs_named(text) == embraces.map(embrace => audit.leg(role, embrace.side))
+    expect embraces[0].side != embraces[1].side
+  } else if text.contains("overthrew the tower") {
+    expect shower.bathing.shower.defenses.bottle_grams > 0
+    expect shower.bathing.outcome.has_bottle_fallen
+    check_leg(audit, text, shower, embraces[0])
+  } else if text.contains("fell scalding") {
+    expect shower.bathing.shower.conditions.water > 40
+    expect figure_of(text, "drip") == embraces[0].seconds and embraces.size == 1
+    check_leg(audit, text, shower, embraces[0])
+  } else if text.contains("secret overture") {
+    expect figure_of(text, "drip") == embraces[0].seconds and embraces.size == 1
+    check_leg(audit, text, shower, embraces[0])
+    check_reply(text, embraces[0])
+  } else if text.contains("for the first time") {
+    expect audit.showers.first_where(each => has_contact(each)) == shower
+    expect figure_of(text, "drip") == embraces[0].seconds
+    expect text.contains("on the {words.ordinal(shower.day + 1)} day")
+    check_leg(audit, text, shower, embraces[0])
+    check_reply(text, embraces[0])
+  } else if text.contains("made its submission") {
+    expect audit.showers.first_where(each => each.bathing.role == :partner and has_contact(each))
+      == shower
+    check_leg(audit, text, shower, embraces[0])
+    check_reply(text, embraces[0])
+  } else if text.contains("Long Silence was ended") {
+    expect audit.showers_between(shower.day, shower.day + 1).first_where(each => has_contact(each))
+      == shower
+    check_leg(audit, text, shower, embraces[0])
+    check_reply(text, embraces[0])
+  } else {
+    check_greatest(audit, text, shower)
+  }
+}
+
+pub fn check_embraces(audit: Audit) {
+  _ = audit.only_one_saying("for the first time")
+  for each in audit.printed {
+    some(:embrace(place)) = each.subject else continue
+    shower = Dated { day: each.day, bathing: audit.decade.days[each.day].bathings[place] }
+    check_embrace(audit, each.text, shower)
+  }
+
+  // A year's longest embrace is only passed over if its day has some other entry.
+  for year in 1..=10 {
+    embraced = audit.showers_in_year(year).filter(each => has_contact(each))
+    greatest = embraced.max_by(
+      each => each.bathing.outcome.embraces.map(one => one.seconds).max() else 0
+    ) else continue
+    expect audit.printed.any(each => each.day == greatest.day)
+  }
+}
+
+// The Long Silence is the longest run of days without an embrace, up to the child's first grab.
+pub fn check_silence(audit: Audit) {
+  began = audit.only_one_saying("began the Long Silence")
+  ended = audit.only_one_saying("Long Silence was ended")
+  showers = audit.showers_between(began.day, ended.day)
+  expect figure_of(began.text, "day") == ended.day - began.day
+  expect figure_of(began.text, "Rain") == showers.size
+  expect not showers.any(each => has_contact(each))
+
+  first_grab = audit.days_of_call(:very_small, :grabbed)[0]
+  days =
+    audit.showers_between(0, first_grab).filter(each => has_contact(each)).map(each => each.day)
+  expect days.has(began.day - 1) and days.has(ended.day)
+  for at in 1..days.size { expect days[at] - days[at - 1] - 1 <= ended.day - began.day }
+}
