@@ -1,5 +1,6 @@
 // Checks what a printed book says against what happened.
 import ./embraces
+import ./people
 import ./reckonings
 import ./record { Audit }
 
@@ -9,9 +10,16 @@ fn check_book(seed: u64) {
   reckonings.check_reckonings(audit)
   embraces.check_embraces(audit)
   embraces.check_silence(audit)
+  people.check_people(audit)
 }
 
 test "any bathroom's book says what happened" (seed: u64) {
   set_time_limit(300s)
   check_book(seed)
+}
+
+test "one who showers on a day that the other skips isn't said to be away" { check_book(272) }
+
+test "the mother comes back on the day that she does, even if that shower isn't short" {
+  check_book(210)
 }

@@ -6,6 +6,7 @@ import /src/curtain/annals { Chapter }
 import /src/curtain/entries { Subject }
 import /src/curtain/sights { Deed, Look, Side }
 import /src/world/bathroom { Bathing, Decade }
+import /src/world/diary { Span, Upheaval }
 import /src/world/household { Role }
 
 // A paragraph and its footnote as they were printed, and the day and subject that it's filed under.
@@ -80,6 +81,21 @@ pub fn Audit.only_one_saying(self, phrase: Str) -> Printed {
   found[0]
 }
 
+pub fn Audit.about(self, subject: Subject) -> List<Printed> {
+  @printed.filter(each => each.subject == subject)
+}
+
+// Returns the entry on a subject, which has to be there just if it happened, and on that day.
+pub fn Audit.told_on(self, subject: Subject, day: Int?) -> Text? {
+  found = @about(subject)
+  expect found.size <= 1 and found.first()?.day == day
+  found.first()?.text
+}
+
+pub fn Audit.showers_of(self, role: Role) -> List<Dated> {
+  @showers.filter(each => each.bathing.role == role)
+}
+
 pub fn Audit.showers_in_year(self, year: Int) -> [Dated] {
   start = @showers.partition_point(each => year_of(each.day) < year)
   @showers[start..@showers.partition_point(each => year_of(each.day) <= year)]
@@ -90,6 +106,17 @@ pub fn Audit.showers_between(self, start: Int, end: Int) -> [Dated] {
   first = @showers.partition_point(each => each.day < start)
   @showers[first..@showers.partition_point(each => each.day < end)]
 }
+
+pub fn Audit.spans(self, upheaval: Upheaval) -> List<Span> {
+  episodes = @decade.home.diary.episodes.filter(episode => episode.upheaval == upheaval)
+  episodes.map(episode => episode.span).sorted_by(span => span.start)
+}
+
+pub fn Audit.showers_during(self, upheaval: Upheaval) -> List<Dated> {
+  @spans(upheaval).flat_map(span => copy @showers_between(span.start, span.end))
+}
+
+pub fn days_spanned(showers: [Dated]) -> Int { showers[showers.size - 1].day - showers[0].day + 1 }
 
 pub fn embraces_in(showers: [Dated]) -> Int {
   showers.sum(each => each.bathing.outcome.embraces.size)

@@ -60,11 +60,10 @@ fn the_flecks(known: Memory) -> Entry? {
   Entry { day: first.day, text, subject: :paint }
 }
 
-// The days from `start` up to `end` had no Rain for the chief pair.
+// The days from `start` up to `end` had none of the Rains in question.
 data Absence { start: Int, end: Int }
 
-fn absences(known: Memory) -> List<Absence> {
-  rains = known.rains_of(known.chief)
+fn absences(rains: [Recalled]) -> List<Absence> {
   List
     .filled_by(max(rains.size - 1, 0), at => Absence {
       start: rains[at].day + 1,
@@ -79,8 +78,7 @@ fn has_lately(known: Memory, day: Int, thing: sights.Thing) -> Bool {
 
 fn journeys(known: Memory) -> List<Entry> {
   var events = List<Entry>()
-  gone = absences(known)
-  sandy = gone.filter(absence => {
+  sandy = absences(known.rains_of(known.chief)).filter(absence => {
     has_lately(known, absence.end, :sand)
       and known.days[absence.end].rains.any(rain => rain.legs.marks.has(:tanned))
   })
@@ -98,7 +96,8 @@ fn journeys(known: Memory) -> List<Entry> {
     events.push(Entry { day: first.start, text, subject: :vacation })
   }
 
-  if gone.first_where(absence => has_lately(known, absence.start, :confetti)) is some(feast) {
+  deserted = absences(known.rains)
+  if deserted.first_where(absence => has_lately(known, absence.start, :confetti)) is some(feast) {
     nails = if marked(known, :painted).first() is some(each) {
       " On their return {known.pair(each.rain.legs.look)} had the remains of red on every toe."
     } else {
@@ -122,16 +121,13 @@ fn the_swelling(known: Memory) -> List<Entry> {
     + "Rim with caution, and in time the Rain no longer fell upon their toes, as though something "
     + "overhung them. We put it down to prosperity."
   var events: List<Entry> = [Entry { day: first.day, text: swelling }]
-  later = known.rains.filter(each => each.day > rains[rains.size - 1].day)
-  short = later.find_where(
-    each => each.rain.legs.look == first.rain.legs.look and each.rain.seconds < short_rain_seconds
-  )
-  if short is some(at) {
+  later = known.rains_of(first.rain.legs.look).filter(each => each.day > rains[rains.size - 1].day)
+  if later.any(each => each.rain.seconds < short_rain_seconds) {
     text = "{pair} came back from a short absence, and were no longer prosperous. Then began the "
       + "Short Rains. The legs swayed as they stood, and neglected the observances, and often "
       + "fled the Basin with the soap still on them, at a thin cry from beyond the Tiles. We "
       + "gather that the country had been conquered."
-    events.push(Entry { day: later[at].day, text, subject: :short_rains })
+    events.push(Entry { day: later[0].day, text, subject: :short_rains })
   }
 
   events

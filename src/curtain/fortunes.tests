@@ -27,3 +27,10 @@ test "an absence is told by what it leaves on the floor" {
   expect events.map(event => (event.day, event.subject)) == [(10, subject)]
   expect events[0].text.contains("for eight days")
 }
+
+test "all the legs are only away on the days when none of them came" {
+  var days = days_of(10, []) + List.filled(9, Sighting {}) + days_of(10, [])
+  days[9].things.push(:confetti)
+  days[18].rains.push(Rain { legs: Legs { look: :stout } })
+  expect chronicle(Memory.new(days))[0].text.contains("went away together for eight days")
+}

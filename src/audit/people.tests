@@ -1,0 +1,160 @@
+// Who came and went, and what befell them.
+import /src/curtain/sights { Look }
+import /src/world/household { Pet, Role }
+import ./reading { figure_after, figure_of, legs_named }
+import ./record { Audit, days_spanned, embraces_in }
+
+// Words that the curtain uses of one look alone.
+table telltale(look: Look) -> Str {
+  :freckled      => "freckled to"
+  :furred        => "thickly furred"
+  :scarred       => "old scar"
+  :long          => "so long"
+  :stout         => "stout in the calf"
+  :inked         => "blue design"
+  :bowed         => "bowed outward"
+  :arched        => "high in the arch"
+  :veined        => "marbled with blue"
+  :booted        => "shod in"
+  :very_small    => "very small"
+  :four_soft     => "perfectly silent"
+  :four_clicking => "loud upon the Tiles"
+}
+
+fn Audit.looks(self, role: Role) -> Str { telltale(@decade.home.person(role).look) }
+
+fn check_lodger(audit: Audit) {
+  stay = audit.showers_of(:roommate)
+  expect audit.saying("a second pair").size == min(stay.size, 1)
+  text = audit.told_on(:lease_ended, stay.last().map(last => last.day + 1)) else return
+  expect audit.only_one_saying("a second pair").text.contains(audit.looks(:roommate))
+  expect text.contains(audit.pair(:roommate))
+  expect figure_after(text, "had sought us") == embraces_in(stay)
+}
+
+fn check_guests(audit: Audit) {
+  home = audit.decade.home
+  for role in [Role.suitor, :partner, :grandparent] {
+    stay = audit.showers_of(role)
+    text = audit.told_on(:guest(home.person(role).look), stay.first()?.day) else continue
+    expect text.contains(audit.looks(role))
+    if role is :grandparent {
+      expect figure_of(text, "day") == days_spanned(stay)
+      expect (figure_after(text, "sought us") else 0) == embraces_in(stay)
+    } else {
+      expect text.contains(audit.pair(role)) and text.contains("on two days")
+    }
+  }
+
+  if home.suitor_weekends is some(span) {
+    last = audit.only_one_saying("{audit.pair(:suitor)} made the last of their")
+    expect figure_of(last.text, "pilgrimage") == (span.end - span.start) / 7
+    expect audit.showers_of(:suitor).last()?.day == last.day
+  }
+
+  weekday = audit.showers_of(:partner).first_where(each => record.date_of(each.day).weekday() < 6)
+  expect (audit.told_on(:moved_in, weekday?.day) else "").contains(audit.pair(:partner))
+}
+
+fn check_bag(audit: Audit) {
+  injury = audit.decade.home.injury
+  (hurt, sound) = (audit.leg(injury.role, injury.side), audit.leg(injury.role, injury.side.other()))
+  showers = audit.showers_during(:plaster).filter(each => each.bathing.role == injury.role)
+  robed = audit.told_on(:bag, injury.span.start) else ""
+  expect legs_named(robed) == [hurt, sound]
+  expect (figure_after(robed, "for comfort") else 0) == embraces_in(showers)
+
+  after = audit.showers_of(injury.role).first_where(each => each.day >= injury.span.end)
+  unrobed = audit.told_on(:bag_removed, after?.day) else ""
+  expect legs_named(unrobed) == [hurt] and figure_of(unrobed, "day") == 42
+}
+
+fn check_marks(audit: Audit) {
+  muddy = audit.showers_during(:training).filter(each => each.bathing.role == :tenant)
+  if audit.told_on(:mud, muddy.first()?.day) is some(text) {
+    expect text.contains("Elder Legs") and figure_of(text, "day") == days_spanned(muddy)
+  }
+
+  flecked = audit.showers_during(:painting).filter(each => each.bathing.role == :tenant)
+  if audit.told_on(:paint, if embraces_in(flecked) > 0 { flecked[0].day } else { none })
+      is some(text) {
+    expect text.contains("Elder Legs") and figure_of(text, "day") == days_spanned(flecked)
+    expect figure_after(text, "they sought us") == embraces_in(flecked)
+  }
+
+  grieving = audit.showers_during(:grief).filter(each => each.bathing.role == :tenant)
+  if audit.told_on(:long_rains, grieving.first()?.day) is some(text) {
+    expect figure_after(text, "of which there were") == grieving.size
+    expect figure_of(text, "drip")
+      == grieving.map(each => each.bathing.shower.conditions.seconds).max()
+  }
+}
+
+fn check_journeys(audit: Audit) {
+  vacations = audit.spans(:vacation)
+  expect audit.about(:vacation).size == min(vacations.size, 1)
+  for entry in audit.about(:vacation) {
+    back = entry.day + (figure_of(entry.text, "day") else 0)
+    expect entry.day <= vacations[0].start and vacations[0].end <= back
+    expect audit.showers_between(entry.day, back).all(each => each.bathing.role != :tenant)
+    expect audit.decade.days[back].bathings.any(bathing => bathing.role == :tenant)
+    expect (figure_after(entry.text, "repeated the comparison") else 0) == vacations.size - 1
+  }
+
+  honeymoons = audit.spans(:honeymoon)
+  expect audit.about(:confetti).size == honeymoons.size
+  for entry in audit.about(:confetti) {
+    back = entry.day + (figure_after(entry.text, "all the legs went away together for") else 0)
+    expect entry.day <= honeymoons[0].start and honeymoons[0].end <= back
+    expect audit.showers_between(entry.day, back).is_empty()
+    expect entry.text.contains("On their return the {audit.pair(audit.decade.home.mother)} had")
+  }
+}
+
+fn check_birth(audit: Audit) {
+  home = audit.decade.home
+  swelling = audit.only_one_saying("{audit.pair(home.mother)} began to swell")
+  expect home.diary.on(swelling.day) == :pregnancy
+
+  first_back = audit.showers_of(home.mother).first_where(each => each.day >= home.birth)
+  expect (audit.told_on(:short_rains, first_back?.day) else "").contains(audit.pair(home.mother))
+}
+
+fn check_callers(audit: Audit) {
+  _ = audit.told_on(:first_bath, audit.days_of_call(:very_small, :dangled).first())
+  _ = audit.told_on(:torn_ring, audit.days_of_call(:very_small, :tore_ring).first())
+  _ = audit.told_on(:hiding, audit.days_of_call(:very_small, :hid).first())
+
+  grabs = audit.days_of_call(:very_small, :grabbed)
+  first = audit.told_on(:grab, grabs[0]) else ""
+  expect figure_after(first, "had been embraced") == embraces_in(audit.showers_between(0, grabs[0]))
+
+  last_word = audit.only_one_saying("renewed it").text
+  expect figure_after(last_word, "renewed it") == grabs.size - 1
+  since = audit.decade.days.size - 1 - grabs[grabs.size - 1]
+  expect last_word.contains("today") == (since == 0)
+    and last_word.contains("yesterday") == (since == 1)
+  if since > 1 { expect figure_of(last_word, "day") == since }
+
+  pet = audit.decade.home.pet
+  expect audit.saying("four legs came in").size == if pet is none { 0 } else { 1 }
+  if pet is some(Pet { look, .. }) {
+    arrival = audit.only_one_saying("four legs came in")
+    expect arrival.text.contains(telltale(look))
+    expect arrival.day
+      == audit.decade.days.find_where(day => day.calls.any(call => call.look == look))
+    trouble = audit.days_of_call(look, :clawed) + audit.days_of_call(look, :was_washed)
+    _ = audit.told_on(:pet, trouble.first())
+  }
+}
+
+pub fn check_people(audit: Audit) {
+  expect audit.only_one_saying("Chief among them").text.contains(audit.looks(:tenant))
+  check_lodger(audit)
+  check_guests(audit)
+  check_bag(audit)
+  check_marks(audit)
+  check_journeys(audit)
+  check_birth(audit)
+  check_callers(audit)
+}
