@@ -3,6 +3,7 @@ import ./embraces
 import ./people
 import ./reckonings
 import ./record { Audit }
+import ./things
 
 fn check_book(seed: u64) {
   audit = Audit.new(seed)
@@ -11,6 +12,7 @@ fn check_book(seed: u64) {
   embraces.check_embraces(audit)
   embraces.check_silence(audit)
   people.check_people(audit)
+  things.check_things(audit)
 }
 
 test "any bathroom's book says what happened" (seed: u64) {
@@ -22,4 +24,8 @@ test "one who showers on a day that the other skips isn't said to be away" { che
 
 test "the mother comes back on the day that she does, even if that shower isn't short" {
   check_book(210)
+}
+
+test "a vacation isn't lost in a honeymoon that once began on the day it ended" {
+  check_book(1675037246440)
 }

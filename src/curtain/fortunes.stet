@@ -72,14 +72,15 @@ fn absences(rains: [Recalled]) -> List<Absence> {
     .filter(absence => absence.end - absence.start >= days_to_be_missed)
 }
 
-fn has_lately(known: Memory, day: Int, thing: sights.Thing) -> Bool {
-  known.days[max(day - 3, 0)..day + 1].any(sighting => sighting.things.has(thing))
+// Whether the thing lay on the floor at any time from the last Rain before it to the first after.
+fn Absence.left(self, thing: sights.Thing, known: Memory) -> Bool {
+  known.days[@start - 1..@end + 1].any(sighting => sighting.things.has(thing))
 }
 
 fn journeys(known: Memory) -> List<Entry> {
   var events = List<Entry>()
   sandy = absences(known.rains_of(known.chief)).filter(absence => {
-    has_lately(known, absence.end, :sand)
+    absence.left(:sand, known)
       and known.days[absence.end].rains.any(rain => rain.legs.marks.has(:tanned))
   })
 
@@ -97,7 +98,7 @@ fn journeys(known: Memory) -> List<Entry> {
   }
 
   deserted = absences(known.rains)
-  if deserted.first_where(absence => has_lately(known, absence.start, :confetti)) is some(feast) {
+  if deserted.first_where(absence => absence.left(:confetti, known)) is some(feast) {
     nails = if marked(known, :painted).first() is some(each) {
       " On their return {known.pair(each.rain.legs.look)} had the remains of red on every toe."
     } else {

@@ -34,3 +34,11 @@ test "all the legs are only away on the days when none of them came" {
   days[18].rains.push(Rain { legs: Legs { look: :stout } })
   expect chronicle(Memory.new(days))[0].text.contains("went away together for eight days")
 }
+
+test "a journey isn't missed because the legs skipped some Rains before it or after" {
+  var days = days_of(10, []) + List.filled(20, Sighting {}) + days_of(10, [:tanned])
+  (day, thing, subject) =
+    each((22, sights.Thing.sand, entries.Subject.vacation), (13, :confetti, :confetti))
+  days[day].things.push(thing)
+  expect chronicle(Memory.new(days)).map(event => event.subject) == [subject]
+}

@@ -7,6 +7,7 @@ fn check_people(decade: Decade) {
       expect day.calls.is_empty() and day.cleansing is none
       yesterday = decade.days[at - 1]
       expect day.pin == yesterday.pin and day.things.has(:packet) == yesterday.things.has(:packet)
+      expect day.things.all(thing => yesterday.things.has(thing))
       expect (day.magnets is none) == (yesterday.magnets is none)
     }
   }
@@ -60,3 +61,5 @@ test "every recorded embrace is what that shower's air and water give" {
 test "in bathrooms where a light bottle or a late seal once changed nothing, they work" {
   check_remedies(simulate_decade(each(u64(79), 715)))
 }
+
+test "the duck doesn't turn up while the family is away" { check_people(simulate_decade(40)) }

@@ -61,7 +61,7 @@ pub fn things(home: Household, replacement: Replacement, day: Int) -> List<Thing
   if home.diary.is_just_after(:vacation, day, 2) { lying.push(:sand) }
   is_wedding_day = home.diary.on(day) != :honeymoon and home.diary.on(day + 1) == :honeymoon
   if is_wedding_day { lying.push(:confetti) }
-  if day >= home.birth + first_bath_age { lying.push(:duck) }
+  if day >= home.next_day_in(home.birth + first_bath_age) { lying.push(:duck) }
   if replacement.bought <= day < (replacement.returned else calendar.days) { lying.push(:packet) }
   lying
 }

@@ -22,6 +22,11 @@ pub type Upheaval =
   | hospital
   | grandparent_visit
 
+pub fn Upheaval.is_journey(self) -> Bool { self is :vacation | :honeymoon | :hospital }
+
+// Somebody has to come home between two journeys, to leave the sand or the confetti.
+const days_between_journeys = 7
+
 pub data Episode { upheaval: Upheaval, span: Span }
 
 pub type Diary { pub readonly episodes: List<Episode> = [] }
@@ -29,8 +34,12 @@ pub type Diary { pub readonly episodes: List<Episode> = [] }
 
 pub fn Diary.new() -> Diary { Diary {} }
 
-fn Diary.is_free(self, span: Span) -> Bool {
-  not @episodes.any(episode => episode.span.overlaps(span))
+fn Diary.has_room(self, upheaval: Upheaval, span: Span) -> Bool {
+  not @episodes.any(episode => {
+    are_journeys = upheaval.is_journey() and episode.upheaval.is_journey()
+    margin = if are_journeys { days_between_journeys } else { 0 }
+    episode.span.overlaps(Span { start: span.start - margin, end: span.end + margin })
+  })
 }
 
 // Books the upheaval to start on a free day in `starts`. Returns none if there's no room for it.
@@ -45,7 +54,7 @@ pub fn Diary.book(
   for start in starts.start..starts.end { choices.push(Span { start, end: start + days }) }
   rng.shuffle(edit choices)
   for span in choices {
-    if span.end <= calendar.days and @is_free(span) {
+    if span.end <= calendar.days and @has_room(upheaval, span) {
       @episodes.push(Episode { upheaval, span })
       return span
     }
@@ -72,4 +81,14 @@ test "an upheaval goes in the only gap that fits it, or nowhere" {
   expect diary.book(:vacation, early, 7, edit rng) == Span { start: 42, end: 49 }
   expect [41, 42, 49, 70].map(day => diary.on(day)) == [:plaster, :vacation, :grief, none]
   expect diary.is_just_after(:plaster, 42, 1) and not diary.is_just_after(:plaster, 43, 1)
+}
+
+test "there's a week at home between two journeys" {
+  var diary = Diary.new(), rng = random.new(1)
+  _ = diary.book(:honeymoon, Span { start: 20, end: 21 }, 16, edit rng)
+  expect diary.book(:vacation, Span { start: 7, end: 43 }, 7, edit rng) is none
+  expect diary.book(:vacation, Span { start: 6, end: 43 }, 7, edit rng)
+    == Span { start: 6, end: 13 }
+  expect diary.book(:vacation, Span { start: 7, end: 44 }, 7, edit rng)
+    == Span { start: 43, end: 50 }
 }

@@ -146,7 +146,7 @@ pub fn Household.person(self, role: Role) -> read Person { @people[Int(role)] }
 
 // Whether they slept here, and so may shower.
 pub fn Household.is_home(self, role: Role, day: Int) -> Bool {
-  is_family_away = @diary.on(day) is some(:vacation | :honeymoon | :hospital)
+  is_family_away = @diary.on(day) is some(upheaval) and upheaval.is_journey()
   match role {
     :tenant => not is_family_away
     :roommate => day < @roommate_leaves
