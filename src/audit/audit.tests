@@ -1,5 +1,6 @@
 // Checks what a printed book says against what happened.
 import ./embraces
+import ./notes
 import ./people
 import ./reckonings
 import ./record { Audit }
@@ -13,6 +14,7 @@ fn check_book(seed: u64) {
   embraces.check_silence(audit)
   people.check_people(audit)
   things.check_things(audit)
+  notes.check_notes(audit)
 }
 
 test "any bathroom's book says what happened" (seed: u64) {

@@ -1,0 +1,191 @@
+// The footnotes. Each replay is set up afresh here, without the editor's helpers.
+import time
+import /src/curtain/sights { Remedy }
+import /src/editor/causes { Cause }
+import /src/editor/footnotes { Editor }
+import /src/world/shower { Shower }
+import ./record { Audit, Dated, Printed, contacts_in, date_of }
+import ./things { is_in_use }
+
+fn numerals(note: Str) -> List<Int> {
+  note.replace(",", "").split_in(ascii_set(" .(")).filter_map(word => word.to_int())
+}
+
+fn month_and_day(day: Int) -> Text {
+  "{time.month_names[date_of(day).month - 1]} {date_of(day).day}"
+}
+
+fn is_spared(taken: Shower) -> Bool { taken.run().embraces.size == 0 }
+
+// NOTES.md's suspects, in its order.
+fn true_cause(taken: Shower) -> Cause? {
+  var replays = List.filled(6, taken)
+  replays[0].conditions.window_cm = 0
+  replays[1].conditions.door_swings_at = none
+  if taken.stance.bagged is not none { replays[2].stance.gap += 40 }
+  replays[3].conditions.liters_per_minute = 9
+  replays[4].conditions.water = min(taken.conditions.water, 38)
+  replays[5].conditions.water = min(taken.conditions.water, 10)
+  suspects = [Cause.window, :door, :one_leg, :showerhead, :hot_water, :warm_air]
+  replays.find_where(replay => is_spared(replay)).map(at => suspects[at])
+}
+
+// What a reader would take the note to blame.
+fn stated_cause(note: Str) -> Cause? {
+  if note.contains("Several causes") or note.contains("would have happened anyway") { return none }
+  if note.contains("opened the door") { return :door }
+  if note.contains("on one foot") { return :one_leg }
+  if note.contains("new showerhead") { return :showerhead }
+  if note.contains("The water was at") { return :hot_water }
+  if note.contains("Warm air rises") { return :warm_air }
+  expect note.lower_ascii().contains("window") or note.starts_with("Open ")
+  :window
+}
+
+// The figure that's printed before a unit, as 11 is in "open 11 cm".
+fn measure(note: Str, unit: Str) -> Int? {
+  (before, after) = note.cut_text(" {unit}")
+  if after is none { none } else { numerals(before).last() }
+}
+
+fn check_embrace_note(audit: Audit, note: Str, shower: Dated) {
+  taken = shower.bathing.shower
+  (conditions, cause) = (taken.conditions, true_cause(taken))
+  expect stated_cause(note) == cause
+  if measure(note, "cm") is some(cm) { expect cm == conditions.window_cm }
+  if measure(note, "km/h") is some(kph) { expect kph == conditions.wind_kph }
+  if measure(note, "°C outside") is some(degrees) { expect degrees == conditions.outdoors }
+  if cause is some(:hot_water) { expect numerals(note) == [conditions.water, 38] }
+  if cause is none | some(:hot_water | :warm_air) {
+    says_shut = note.contains("window was shut") or note.contains("window was not among them")
+    expect says_shut == (conditions.window_cm == 0)
+  }
+
+  if time.month_names.any(month => note.starts_with(month)) {
+    expect note.starts_with("{month_and_day(shower.day)}. ")
+  }
+
+  if note.contains("Mr. ") or note.contains("Ms. ") {
+    expect note.contains(audit.decade.home.person(shower.bathing.role).name)
+  }
+}
+
+fn check_silence_note(note: Str, showers: [Dated]) {
+  exposed = showers.count(each => {
+    var bare = copy each.bathing.shower
+    for remedy in Remedy.all { bare = disarmed(bare, remedy) }
+    not is_spared(bare)
+  })
+
+  expect numerals(note) == if exposed == 0 { [] } else { [exposed, showers.size] }
+  expect note.contains("precautions were working") == (exposed > 0)
+}
+
+fn disarmed(taken: Shower, remedy: Remedy) -> Shower {
+  var replay = copy taken
+  match remedy {
+    :standing_back => replay.defenses.stands_back = false
+    :wet_seal => replay.defenses.is_sealed = false
+    :bottle => replay.defenses.bottle_grams = 0
+    :magnets => replay.defenses.magnets = 0
+    :clothespin => replay.defenses.is_pinned = false
+  }
+
+  replay
+}
+
+fn check_trial_note(audit: Audit, note: Str, remedy: Remedy) {
+  using = audit.showers.filter(each => is_in_use(remedy, each.bathing.shower.defenses))
+  trial = using.first_items(300)
+  without = trial.count(each => not is_spared(disarmed(each.bathing.shower, remedy)))
+  expect numerals(note).last_items(3) == [trial.size, contacts_in(trial), without]
+}
+
+fn check_last_note(audit: Audit, note: Str) {
+  if_shut = audit.showers.count(each => {
+    var shut = copy each.bathing.shower
+    shut.conditions.window_cm = 0
+    not is_spared(shut)
+  })
+
+  expect numerals(note) == [contacts_in(audit.showers), audit.showers.size, if_shut]
+}
+
+fn check_note(audit: Audit, entry: Printed, note: Str) {
+  (home, today) = (audit.decade.home, audit.decade.days[entry.day])
+  match entry.subject else panic("only an entry with a subject has a note") {
+    :embrace(place) =>
+      check_embrace_note(audit, note, Dated { day: entry.day, bathing: today.bathings[place] })
+    :silence(days) => check_silence_note(note, audit.showers_between(entry.day, entry.day + days))
+    :remedy(remedy) => check_trial_note(audit, note, remedy)
+    :the_whole_reign => check_last_note(audit, note)
+    :lease_ended => expect note.starts_with(home.person(:roommate).name)
+    :mud => expect note.starts_with(home.person(:tenant).name)
+    :guest(look) => {
+      guest = home.people.first_where(person => person.look == look) else panic("nobody looks so")
+      expect note.starts_with(guest.name)
+    }
+    :grab => expect note.starts_with("{month_and_day(entry.day)}. ")
+    :paint => expect audit.showers_during(:painting)
+      .all(each => each.bathing.shower.conditions.window_cm > 0)
+    :short_rains => {
+      quarter = audit.showers_between(entry.day, entry.day + 90)
+      [minutes, seconds, ..] = numerals(note) else panic("the note has no mean")
+      expect minutes * 60 + seconds
+        == quarter.sum(each => each.bathing.shower.conditions.seconds) / quarter.size
+    }
+    :cleansing(cleansing) => {
+      expect note.contains("Bleach") == (cleansing is :scrubbed)
+
+      // The last shower left a little more on the hem than it found there.
+      found = audit.showers_between(0, entry.day).last()?.bathing.shower.defenses.grime_grams else 0
+      expect found <= (measure(note, "g") else -1) <= found + 2
+    }
+    :showerhead => {
+      flows = [audit.showers[audit.showers.size - 1], audit.showers[0]]
+      expect numerals(note) == flows.map(each => each.bathing.shower.conditions.liters_per_minute)
+    }
+    else => {}  // The rest are the editor's asides, and have no facts from the record.
+  }
+}
+
+// "As note 4" says all that note 4 does, and "See note 4" only that it was the window again.
+pub fn check_notes(audit: Audit) {
+  var meanings = List<Text>()
+  for entry in audit.printed {
+    var note = entry.note else continue
+    if note.starts_with("As note ") {
+      note = meanings[numerals(note)[0] - 1]
+    } else if note.starts_with("See note") {
+      expect numerals(note).all(number => stated_cause(meanings[number - 1]) == :window)
+      note = "The window."
+    }
+
+    check_note(audit, entry, note)
+    meanings.push(note)
+  }
+}
+
+// Has the editor footnote every embrace of a decade, and returns the causes that came up.
+fn check_every_embrace(seed: u64) -> Set<Cause?> {
+  audit = Audit.new(seed)
+  var editor = Editor.new(audit.decade), printed = List<Printed>(), met = Set<Cause?>()
+  for day, today in audit.decade.days {
+    for place, bathing in today.bathings {
+      if bathing.outcome.embraces.is_empty() { continue }
+      note = editor.note(printed.size + 1, day, :embrace(place))
+      printed.push(Printed { day, subject: :embrace(place), text: "", note })
+      _ = met.add(true_cause(bathing.shower))
+    }
+  }
+
+  check_notes(Audit { ..audit, printed })
+  met
+}
+
+// A book footnotes some twenty embraces, and the rarer causes are seldom among them.
+test "the editor tells the truth about an embrace, whatever caused it" {
+  set_time_limit(120s)
+  met = check_every_embrace(2).union(check_every_embrace(3))
+  expect met.has(none) and Cause.all.all(cause => met.has(cause))
+}
