@@ -56,6 +56,9 @@ fn Conditions.door(self, second: Int) -> Int {
 // Returns the air for each second of a shower. The gusts depend on the seed alone, so a shower can
 // be replayed with the window shut, or the water cooler, and nothing else changed.
 pub fn blow(conditions: Conditions, seed: u64) -> List<Air> {
+  claim result.size == conditions.seconds
+  claim if conditions.liters_per_minute == 0 { result.all(now => now.wetness == 0) }
+
   var rng = random.stream(seed, 0), breaths = List<Air>()
   room = conditions.room()
   settled = conditions.settled_stall()

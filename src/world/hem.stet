@@ -38,7 +38,7 @@ spec fn hem_after(instants: [Instant], rig: Rig) -> Hem {
 }
 
 // Whether in the last of these seconds, wet plastic has been pushed as far as bare skin.
-spec fn ends_on_skin(instants: [Instant], rig: Rig) -> Bool {
+pub spec fn ends_on_skin(instants: [Instant], rig: Rig) -> Bool {
   last = instants.last() else return false
   last.is_bare
     and last.wetness >= sticking_wetness
@@ -49,10 +49,12 @@ spec fn ends_on_skin(instants: [Instant], rig: Rig) -> Bool {
 pub fn first_cling(instants: [Instant], rig: Rig) -> Size? {
   claim if result is some(at) { at < instants.size and ends_on_skin(instants[..at + 1], rig) }
   claim every at in 0..(result else instants.size) { not ends_on_skin(instants[..at + 1], rig) }
+  claim if result is some(at) { instants[..at + 1].any(now => now.push > rig.hold) }
 
   var hem = Hem {}
   for at, now in instants {
     invariant hem == hem_after(instants[..at], rig)
+    invariant hem == Hem {} or instants[..at].any(past => past.push > rig.hold)
 
     hem = hem.swung(now.push, rig)
     is_sticky = now.is_bare and now.wetness >= sticking_wetness
