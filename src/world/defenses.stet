@@ -27,6 +27,8 @@ pub fn Defenses.uses(self, remedy: Remedy) -> Bool {
 }
 
 pub fn Defenses.without(self, remedy: Remedy) -> Defenses {
+  claim every other: Remedy { result.uses(other) == (@uses(other) and other != remedy) }
+
   match remedy {
     :standing_back => Defenses { ..self, stands_back: false }
     :wet_seal => Defenses { ..self, is_sealed: false }

@@ -68,26 +68,30 @@ pub spec fn is_as_firm(firm: Rig, slack: Rig) -> Bool {
   firm.hold >= slack.hold and firm.give <= slack.give and firm.setback >= slack.setback
 }
 
-proof fn firmer_swings_less(instants: [Instant], firm: Rig, slack: Rig) {
-  require is_as_firm(firm, slack)
-  claim hem_after(instants, firm).reach <= hem_after(instants, slack).reach
-  claim if hem_after(instants, firm).is_loose { hem_after(instants, slack).is_loose }
+// The firmer hem may also have been put back against the wall later, at `start`.
+proof fn firmer_swings_less(instants: [Instant], start: Int, firm: Rig, slack: Rig) {
+  require is_as_firm(firm, slack) and 0 <= start <= instants.size
+  claim hem_after(instants[start..], firm).reach <= hem_after(instants, slack).reach
+  claim if hem_after(instants[start..], firm).is_loose { hem_after(instants, slack).is_loose }
 
-  if instants.size > 0 {
-    firmer_swings_less(instants[..instants.size - 1], firm, slack)
+  if instants.size > start {
+    firmer_swings_less(instants[..instants.size - 1], start, firm, slack)
+    prove instants[start..][..instants.size - start - 1] == instants[..instants.size - 1][start..]
   }
 }
 
 // A firmer rig never brings on an embrace: if it lets the hem stick, a slacker one would have let
-// it stick by then too.
-pub proof fn firmer_never_clings_sooner(instants: [Instant], firm: Rig, slack: Rig) {
-  require is_as_firm(firm, slack)
-  claim if first_cling(instants, firm) is some(late) {
-    first_cling(instants, slack) is some(early) and early <= late
+// it stick by then too, even with a head start.
+pub proof fn firmer_never_clings_sooner(instants: [Instant], start: Int, firm: Rig, slack: Rig) {
+  require is_as_firm(firm, slack) and 0 <= start <= instants.size
+  claim if first_cling(instants[start..], firm) is some(late) {
+    first_cling(instants, slack) is some(early) and early <= start + late
   }
 
-  if first_cling(instants, firm) is some(late) {
-    firmer_swings_less(instants[..late + 1], firm, slack)
+  if first_cling(instants[start..], firm) is some(late) {
+    firmer_swings_less(instants[..start + late + 1], start, firm, slack)
+    prove instants[start..][..late + 1] == instants[..start + late + 1][start..]
+    prove ends_on_skin(instants[..start + late + 1], slack)
   }
 }
 

@@ -1,4 +1,6 @@
 // One shower: the air moves the hem, the legs shuffle about, and sometimes they meet.
+part proofs/shower
+
 import random
 import /src/curtain/sights { Embrace, Reply, Side }
 import ./air { Air, Conditions, Percent }
@@ -66,9 +68,14 @@ fn scene(conditions: Conditions, stance: Stance, seed: u64) -> Scene {
 }
 
 // The bather pulls a little harder each second, against the water's grip and the air's push.
+fn pulls_free(second: Size, now: Instant) -> Bool { 45 * second > 2 * now.wetness + now.push }
+
 fn seconds_to_peel(instants: [Instant]) -> Size {
+  claim result == instants.size or (result < instants.size and pulls_free(result, instants[result]))
+  claim every second in 0..result { not pulls_free(second, instants[second]) }
+
   for second, now in instants {
-    if 45 * second > 2 * now.wetness + now.push { return second }
+    if pulls_free(second, now) { return second }
   }
 
   instants.size
