@@ -27,6 +27,32 @@ pub data Day {
 
 pub data Decade { home: Household, days: List<Day> }
 
+// A shower was taken by somebody who was home, on the legs that they had that day, with the
+// magnets and the clothespin as they were. Its outcome is its own air's and water's.
+spec fn is_possible(
+  bathing: Bathing,
+  home: Household,
+  day: Int,
+  magnets: Magnets?,
+  pin: PinState,
+) -> Bool {
+  home.is_home(bathing.role, day)
+    and bathing.shower.stance.bagged == home.bagged_side(bathing.role, day)
+    and bathing.shower.defenses.magnets == (magnets?.count else 0)
+    and (pin is :present or not bathing.shower.defenses.is_pinned)
+    and is_outcome_of(bathing.shower, bathing.outcome)
+}
+
+spec fn is_outcome_of(taken: Shower, outcome: Outcome) -> Bool {
+  if taken.run() returns found { found == outcome }
+}
+
+// Once they're bought, the magnets only rust and get fewer.
+spec fn have_only_aged(earlier: Magnets?, later: Magnets?) -> Bool {
+  before = earlier else return true
+  later is some(after) and after.count <= before.count and after.rust >= before.rust
+}
+
 pub const old_flow = 9
 pub const new_flow = 13
 pub const one_legged_lean = 40  // Millimeters toward the hem.
@@ -43,6 +69,10 @@ type Bathroom {
   pin: Clothespin? = none,
   pin_state: PinState = :away,
   has_torn_ring: Bool = false,
+}
+
+spec fn Bathroom.is_pin_broken(self, day: Int) -> Bool {
+  @pin_state is :broken and @pin is some(pin) and pin.is_broken_by(day)
 }
 
 fn Bathroom.happens(edit self, percent: Int) -> Bool { @rng.below(100) < percent }
@@ -98,6 +128,8 @@ fn Bathroom.defenses(edit self, role: Role, day: Int) -> Defenses {
 }
 
 fn Bathroom.bathe(edit self, role: Role, day: Int, outside: Weather) -> Bathing {
+  claim if @home.is_home(role, day) { is_possible(result, @home, day, @magnets, @pin_state) }
+
   @shampoo.pour(edit @rng)
   bagged = @home.bagged_side(role, day)
   stance = Stance {
@@ -117,6 +149,8 @@ fn Bathroom.bathe(edit self, role: Role, day: Int, outside: Weather) -> Bathing 
 
 // Buys whatever has been thought of, and moves things about. Only rust works while nobody's home.
 fn Bathroom.keep_house(edit self, day: Int) {
+  claim have_only_aged(old @magnets, @magnets)
+
   if edit @magnets is some(magnets) { magnets.age(edit @rng) }
   if not @home.is_home(:tenant, day) { return }
 
@@ -140,6 +174,15 @@ fn Bathroom.cleansing(edit self, day: Int) -> Cleansing? {
 }
 
 fn Bathroom.live(edit self, day: Int, outside: Weather) -> Day {
+  claim every bathing in result.bathings {
+    is_possible(bathing, @home, day, result.magnets, result.pin)
+  }
+
+  claim result.magnets == @magnets and have_only_aged(old @magnets, @magnets)
+  claim result.pin == @pin_state
+  claim if old @is_pin_broken(day) { @is_pin_broken(day + 1) }
+  claim if @pin_state is :broken and old @pin_state is not :broken { @is_pin_broken(day + 1) }
+
   @keep_house(day)
   cleansing = @cleansing(day)
   grams_cleaned = if cleansing is none { 0 } else { @growth.grams() }
@@ -170,6 +213,18 @@ fn Bathroom.live(edit self, day: Int, outside: Weather) -> Day {
 }
 
 pub fn simulate_decade(seed: u64) -> Decade {
+  claim every at, day in result.days {
+    every bathing in day.bathings { is_possible(bathing, result.home, at, day.magnets, day.pin) }
+  }
+
+  // A lost magnet stays lost, and a broken clothespin stays broken.
+  claim every at, day in result.days {
+    every later in result.days[at..] {
+      have_only_aged(day.magnets, later.magnets)
+        and (day.pin is not :broken or later.pin is :broken)
+    }
+  }
+
   var rng = random.new(seed)
   home = Household.new(edit rng)
   forecast = weather.decade(edit rng)
@@ -178,6 +233,27 @@ pub fn simulate_decade(seed: u64) -> Decade {
   shampoo = Shampoo.new(edit rng)
   growth = Growth.new(none, edit rng)
   var room = Bathroom { rng, home, replacement, lessons, shampoo, growth }, days = List<Day>()
-  for day, outside in forecast { days.push(room.live(day, outside)) }
+  for day, outside in forecast {
+    invariant days.size == day and room.home == home
+    invariant every at, past in days {
+      every bathing in past.bathings { is_possible(bathing, home, at, past.magnets, past.pin) }
+    }
+
+    invariant room.pin_state is not :broken or room.is_pin_broken(day)
+    invariant every past in days {
+      have_only_aged(past.magnets, room.magnets)
+        and (past.pin is not :broken or room.pin_state is :broken)
+    }
+
+    invariant every at, past in days {
+      every later in days[at..] {
+        have_only_aged(past.magnets, later.magnets)
+          and (past.pin is not :broken or later.pin is :broken)
+      }
+    }
+
+    days.push(room.live(day, outside))
+  }
+
   Decade { home, days }
 }

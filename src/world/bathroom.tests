@@ -14,6 +14,27 @@ fn check_people(decade: Decade) {
 
   bagged = decade.bathings().filter_map(bathing => bathing.shower.stance.bagged)
   expect bagged.size == 42 and bagged.all(side => side == bagged[0])
+  for bathing in decade.bathings() {
+    expect bathing.legs.look == decade.home.person(bathing.role).look
+    for side in sights.Side.all {
+      expect bathing.legs.marks.has(:bagged(side)) == (bathing.shower.stance.bagged == side)
+    }
+  }
+}
+
+// Between two showers with a bottle on the hem, each wash takes 3 to 6 grams from it. It can only
+// be another bottle if that could have emptied it.
+fn check_bottles(decade: Decade) {
+  var last: (Int, Int, Color)? = none
+  for at, bathing in decade.bathings() {
+    grams = bathing.shower.defenses.bottle_grams
+    if grams == 0 { continue }
+    if last is some((then, had, color)) and had - 6 * (at - then - 1) > objects.empty_bottle {
+      expect bathing.shampoo == color and 3 * (at - then) <= had - grams <= 6 * (at - then)
+    }
+
+    last = (at, grams, bathing.shampoo)
+  }
 }
 
 fn check_objects(decade: Decade) {
@@ -51,6 +72,7 @@ test "people and objects keep their histories, and the countermeasures work" (se
   expect decade.days.size == calendar.days
   check_people(decade)
   check_objects(decade)
+  check_bottles(decade)
   check_remedies(decade)
 }
 

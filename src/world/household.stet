@@ -146,6 +146,16 @@ pub fn Household.person(self, role: Role) -> read Person { @people[Int(role)] }
 
 // Whether they slept here, and so may shower.
 pub fn Household.is_home(self, role: Role, day: Int) -> Bool {
+  claim if role is :tenant | :partner
+      and @diary.on(day) is some(:vacation | :honeymoon | :hospital) {
+    not result
+  }
+
+  claim if role is :roommate and day >= @roommate_leaves { not result }
+  claim if role is :partner and day < @partner_weekends.end and not calendar.is_weekend(day) {
+    not result
+  }
+
   is_family_away = @diary.on(day) is some(upheaval) and upheaval.is_journey()
   match role {
     :tenant => not is_family_away
@@ -168,6 +178,8 @@ pub fn Household.next_day_in(self, day: Int) -> Int {
 }
 
 pub fn Household.bagged_side(self, role: Role, day: Int) -> Side? {
+  claim if result is some(side) { role == @injury.role and side == @injury.side }
+
   if role == @injury.role and @injury.span.has(day) { @injury.side } else { none }
 }
 

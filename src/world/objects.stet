@@ -63,6 +63,8 @@ pub fn Clothespin.state(self, day: Int) -> sights.PinState {
   if day >= @breaks { :broken } else if @borrowed <= day < @returned { :away } else { :present }
 }
 
+pub spec fn Clothespin.is_broken_by(self, day: Int) -> Bool { day >= @breaks }
+
 pub proof fn a_broken_pin_stays_broken(pin: Clothespin, day: Int, later: Int) {
   require day <= later
   claim if pin.state(day) == :broken { pin.state(later) == :broken }
