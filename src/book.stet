@@ -28,6 +28,20 @@ pub fn history(decade: Decade, seed: u64) -> List<Chapter> {
   annals.write(decade.days.map(day => witness.sighting(day)), seed)
 }
 
+// Two decades that are the same from the knee down get the same history, word for word, whoever
+// lived in the house and whatever was in their diary.
+pub proof fn the_curtain_writes_only_what_it_felt(a: Decade, b: Decade, seed: u64) {
+  require a.days.size == b.days.size
+  require every at, day in a.days { witness.days_feel_alike(day, b.days[at]) }
+  claim if history(a, seed) returns one {
+    if history(b, seed) returns other { one == other }
+  }
+
+  prove every at, day in a.days { witness.sighting(day) == witness.sighting(b.days[at]) } by {
+    witness.causes_are_hidden_all_day(day, b.days[at])
+  }
+}
+
 // Only the editor is shown the decade.
 pub fn annotated(chapters: [Chapter], decade: Decade, seed: u64) -> Text {
   var editor = Editor.new(decade), notes = 0

@@ -1,4 +1,5 @@
 import /src/curtain/entries
+import /src/world/diary { Diary }
 
 test "a footnote hangs under its number" {
   expect footnote(12, "word ".repeat(14)) == "    [12] {"word ".repeat(12)}word\n         word\n"
@@ -25,12 +26,16 @@ const unwitnessed = [
 
 const laughing = ["joke", "funny", "ha", "laugh", "laughed", "amusing", "silly", "absurd"]
 
-fn check_voice(text: Str) {
+fn check_words(text: Str) {
   for word in text.lower_ascii().split_in(ascii_set(" ,.;:-")) {
     expect not unwitnessed.has(word) and not laughing.has(word)
   }
 
   expect not text.bytes.any(byte => byte.is_digit() or byte is '!' | '?' | '(')
+}
+
+fn check_voice(text: Str) {
+  check_words(text)
   expect text[0] is 'A'..='Z' and text.ends_with(".") and not text.contains("  ")
 }
 
@@ -81,8 +86,59 @@ test "any bathroom's annals are solemn, innocent, in order and complete" (seed: 
   decade = bathroom.simulate_decade(seed)
   chapters = history(decade, seed)
   passages = chapters.flat_map(chapter => chapter.passages)
+  for chapter in chapters { check_words("{chapter.title} {chapter.age else ""}") }
   for passage in passages { check_voice(passage.text) }
   expect passages.map(passage => passage.day).is_sorted()
   check_beats(passages, decade)
   check_embraces(passages, decade)
+}
+
+// The same decade from the knee down, in a house where everything else is different.
+fn disguised(take decade: Decade) -> Decade {
+  decade.home.diary = Diary.new()
+  decade.home.birth = 0
+  for edit person in decade.home.people { person.name = "Dr. Other" }
+  for edit day in decade.days {
+    day.grams_cleaned += 1
+    for edit bathing in day.bathings {
+      bathing.role = if bathing.role is :tenant { :partner } else { :tenant }
+      bathing.shower.seed +%= 1
+      bathing.shower.stance.gap += 30
+      bathing.shower.defenses.rust = 100 - bathing.shower.defenses.rust
+      if bathing.shower.defenses.bottle_grams == 0 { bathing.shampoo = :red }
+
+      edit air = bathing.shower.conditions
+      air.window_cm = 30 - air.window_cm
+      air.wind_kph = 150 - air.wind_kph
+      (air.indoors, air.outdoors) = (air.outdoors, air.indoors)
+      air.is_door_ajar = not air.is_door_ajar
+      air.door_swings_at = if air.door_swings_at is none { 60 } else { none }
+    }
+  }
+
+  decade
+}
+
+fn without_footnotes(page: Str) -> List<Text> {
+  page.split_text("\n\n").filter(block => not block.starts_with("    [")).map(block => copy block)
+}
+
+test "what the curtain couldn't have witnessed changes nothing on the page but the footnotes" {
+  seed = each(u64(1), 2, 3)
+  other = disguised(bathroom.simulate_decade(seed))
+  (page, other_page) = (compose(seed), annotated(history(other, seed), other, seed))
+  expect without_footnotes(page) == without_footnotes(other_page)
+  expect page != other_page
+}
+
+// The curtain is handed the seed that made the household, so it mustn't learn anything from it.
+test "the curtain's seed changes its wording, and not what it tells of" {
+  decade = bathroom.simulate_decade(1)
+  (one, other) = (history(decade, 1), history(decade, each(u64(2), 3)))
+  expect one != other and one.size == other.size
+  for at, chapter in one {
+    expect (chapter.age, chapter.title) == (other[at].age, other[at].title)
+    expect chapter.passages.map(passage => (passage.day, passage.subject))
+      == other[at].passages.map(passage => (passage.day, passage.subject))
+  }
 }

@@ -2,6 +2,7 @@
 import /src/curtain/sights { Bottle, Heat, Rain, Remedy, Sighting }
 import ./air { Celsius }
 import ./bathroom { Bathing, Day }
+import ./defenses { Defenses }
 
 table heat(water: Celsius) -> Heat {
   -40..=29 => :cold
@@ -37,15 +38,46 @@ pub fn sighting(day: Day) -> Sighting {
   }
 }
 
+// Two showers that are the same from the knee down. They may differ in who the bather is, where
+// they stand, the window, the door, the weather, the rust, and any shampoo that isn't on the hem.
+pub spec fn showers_feel_alike(a: Bathing, b: Bathing) -> Bool {
+  (water, other_water) = (a.shower.conditions, b.shower.conditions)
+  (held, other_held) = (a.shower.defenses, b.shower.defenses)
+  a.legs == b.legs
+    and a.outcome == b.outcome
+    and water.seconds == other_water.seconds
+    and water.water == other_water.water
+    and water.liters_per_minute == other_water.liters_per_minute
+    and Defenses { ..held, rust: 0, grime_grams: 0 }
+      == Defenses { ..other_held, rust: 0, grime_grams: 0 }
+    and (held.bottle_grams == 0 or a.shampoo == b.shampoo)
+}
+
+pub spec fn days_feel_alike(a: Day, b: Day) -> Bool {
+  a.calls == b.calls
+    and a.things == b.things
+    and a.mildew == b.mildew
+    and a.cleansing == b.cleansing
+    and (a.magnets?.count else 0) == (b.magnets?.count else 0)
+    and a.pin == b.pin
+    and a.bathings.size == b.bathings.size
+    and every at, bathing in a.bathings { showers_feel_alike(bathing, b.bathings[at]) }
+}
+
 // The curtain feels a shower's embraces, but not who was in it, nor the window, the door or the
 // weather that caused them.
 pub proof fn causes_are_hidden(a: Bathing, b: Bathing) {
-  require a.legs == b.legs and a.outcome == b.outcome and a.shampoo == b.shampoo
-  require a.shower.defenses == b.shower.defenses
-  require a.shower.conditions.seconds == b.shower.conditions.seconds
-  require a.shower.conditions.water == b.shower.conditions.water
-  require a.shower.conditions.liters_per_minute == b.shower.conditions.liters_per_minute
+  require showers_feel_alike(a, b)
   claim rain(a) == rain(b)
+}
+
+pub proof fn causes_are_hidden_all_day(a: Day, b: Day) {
+  require days_feel_alike(a, b)
+  claim sighting(a) == sighting(b)
+
+  prove every at, bathing in a.bathings { rain(bathing) == rain(b.bathings[at]) } by {
+    causes_are_hidden(bathing, b.bathings[at])
+  }
 }
 
 test "the curtain sees every shower and embrace, and a bottle only when it's on the hem" {
