@@ -142,3 +142,11 @@ test "the curtain's seed changes its wording, and not what it tells of" {
       == other[at].passages.map(passage => (passage.day, passage.subject))
   }
 }
+
+// This pins the wording and the editor's asides, which the audits have no record to check against.
+// After a change that's meant to show, save `--seed 3` over it, and read the difference.
+const bathroom_3: [u8] = embed "golden/bathroom-3.txt"
+
+test "a seed gives the book that it always gave" {
+  expect compose(3).lines() == bathroom_3.utf8_lossy().lines()
+}
