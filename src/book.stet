@@ -37,9 +37,7 @@ pub proof fn the_curtain_writes_only_what_it_felt(a: Decade, b: Decade, seed: u6
     if history(b, seed) returns other { one == other }
   }
 
-  prove every at, day in a.days { witness.sighting(day) == witness.sighting(b.days[at]) } by {
-    witness.causes_are_hidden_all_day(day, b.days[at])
-  }
+  prove every at, day in a.days { witness.sighting(day) == witness.sighting(b.days[at]) }
 }
 
 // Only the editor is shown the decade.

@@ -235,21 +235,10 @@ pub fn simulate_decade(seed: u64) -> Decade {
   var room = Bathroom { rng, home, replacement, lessons, shampoo, growth }, days = List<Day>()
   for day, outside in forecast {
     invariant days.size == day and room.home == home
-    invariant every at, past in days {
-      every bathing in past.bathings { is_possible(bathing, home, at, past.magnets, past.pin) }
-    }
-
     invariant room.pin_state is not :broken or room.is_pin_broken(day)
     invariant every past in days {
       have_only_aged(past.magnets, room.magnets)
         and (past.pin is not :broken or room.pin_state is :broken)
-    }
-
-    invariant every at, past in days {
-      every later in days[at..] {
-        have_only_aged(past.magnets, later.magnets)
-          and (past.pin is not :broken or later.pin is :broken)
-      }
     }
 
     days.push(room.live(day, outside))

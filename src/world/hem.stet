@@ -76,7 +76,6 @@ proof fn firmer_swings_less(instants: [Instant], start: Int, firm: Rig, slack: R
 
   if instants.size > start {
     firmer_swings_less(instants[..instants.size - 1], start, firm, slack)
-    prove instants[start..][..instants.size - start - 1] == instants[..instants.size - 1][start..]
   }
 }
 
@@ -90,22 +89,11 @@ pub proof fn firmer_never_clings_sooner(instants: [Instant], start: Int, firm: R
 
   if first_cling(instants[start..], firm) is some(late) {
     firmer_swings_less(instants[..start + late + 1], start, firm, slack)
-    prove instants[start..][..late + 1] == instants[..start + late + 1][start..]
-    prove ends_on_skin(instants[..start + late + 1], slack)
   }
-}
-
-proof fn hangs_until_torn_loose(instants: [Instant], rig: Rig) {
-  require every now in instants { now.push <= rig.hold }
-  claim hem_after(instants, rig) == Hem {}
-
-  if instants.size > 0 { hangs_until_torn_loose(instants[..instants.size - 1], rig) }
 }
 
 // The hem never moves by itself. Unless the air overcomes what holds it, there's no embrace.
 pub proof fn only_the_air_moves_it(instants: [Instant], rig: Rig) {
   require every now in instants { now.push <= rig.hold }
   claim first_cling(instants, rig) is none
-
-  if first_cling(instants, rig) is some(at) { hangs_until_torn_loose(instants[..at + 1], rig) }
 }

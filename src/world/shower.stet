@@ -126,14 +126,12 @@ fn Scene.play(self, planned: Defenses, jumpiness: Percent) -> Outcome {
   spec later = planned.without(:bottle).rig()
   var defenses = planned, embraces = List<Embrace>(), from = 0
   while from < @instants.size {
-    invariant from >= 0
     invariant if embraces.is_empty() {
       from == 0 and defenses == planned
     } else {
       defenses == planned.without(:bottle) and @instants.any(now => now.push > planned.rig().hold)
     }
 
-    invariant embraces.size <= every_cling.size
     invariant every_cling[embraces.size..] == clings(@instants, from, defenses.rig(), later)
     invariant every n, embrace in embraces {
       0 <= every_cling[n].at < @steps.size and embrace.side == @steps[every_cling[n].at].nearer

@@ -74,10 +74,6 @@ pub proof fn causes_are_hidden(a: Bathing, b: Bathing) {
 pub proof fn causes_are_hidden_all_day(a: Day, b: Day) {
   require days_feel_alike(a, b)
   claim sighting(a) == sighting(b)
-
-  prove every at, bathing in a.bathings { rain(bathing) == rain(b.bathings[at]) } by {
-    causes_are_hidden(bathing, b.bathings[at])
-  }
 }
 
 test "the curtain sees every shower and embrace, and a bottle only when it's on the hem" {

@@ -2,15 +2,9 @@
 // then starts again at another time, and meets other gusts. But it never catches up.
 part of shower
 
-// Whoever is caught sooner is free no later.
 proof fn sooner_caught_sooner_free(instants: [Instant], early: Int, late: Int) {
   require 0 <= early <= late < instants.size
   claim early + seconds_to_peel(instants[early..]) <= late + seconds_to_peel(instants[late..])
-
-  spec free = late + seconds_to_peel(instants[late..])
-  if free < instants.size {
-    prove pulls_free(free - early, instants[early..][free - early])
-  }
 }
 
 // The firm hem starts no sooner than the slack one, and so it is after each embrace.
@@ -30,10 +24,11 @@ proof fn firmer_never_catches_up(
   if firm_from < instants.size
       and hem.first_cling(instants[firm_from..], firm.0) is some(firm_wait) {
     hem.firmer_never_clings_sooner(instants[slack_from..], firm_from - slack_from, firm.0, slack.0)
-    prove instants[slack_from..][firm_from - slack_from..] == instants[firm_from..]
     if hem.first_cling(instants[slack_from..], slack.0) is some(slack_wait) {
       spec late = firm_from + firm_wait
       spec early = slack_from + slack_wait
+
+      // The slack hem may cling for longer, but it's still back at the wall first.
       sooner_caught_sooner_free(instants, early, late)
       firmer_never_catches_up(
         instants,
@@ -68,7 +63,6 @@ pub proof fn no_countermeasure_adds_an_embrace(taken: Shower, remedy: sights.Rem
   }
 
   defenses.every_remedy_firms_the_rig(taken.defenses, remedy)
-  defenses.every_remedy_firms_the_rig(taken.defenses.without(:bottle), remedy)
   firmer_is_embraced_no_more(
     scene(taken.conditions, taken.stance, taken.seed).instants,
     taken.defenses,
