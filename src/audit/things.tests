@@ -1,5 +1,6 @@
 // The countermeasures, the mildew, the plumbing and the replacement curtain.
 import /src/curtain/sights { Cleansing, Remedy }
+import /src/curtain/words
 import /src/world/bathroom { Day }
 import /src/world/defenses { Defenses }
 import ./reading { figure_after, figure_of, legs_named }
@@ -47,21 +48,31 @@ fn check_gift(audit: Audit, remedy: Remedy) {
   }
 }
 
-// A new House is a change of color between one bottle on the hem and the next.
+// A House is a run of one color on the hem, and has a tower for each time that it got heavier.
 fn check_brands(audit: Audit) {
   on_hem = audit.showers.filter(each => each.bathing.shower.defenses.bottle_grams > 0)
+  runs = on_hem.chunks_by(each => each.bathing.shampoo)
   for entry in audit.printed.filter(each => each.subject is some(:new_brand(_))) {
     text = entry.text.lower_ascii()
-    expect List.filled_by(on_hem.size - 1, at => at + 1).any(at => {
-      (fallen, risen) = (on_hem[at - 1].bathing.shampoo, on_hem[at].bathing.shampoo)
-      on_hem[at].day == entry.day and fallen != risen and {
-        is_restored = on_hem[..at].any(each => each.bathing.shampoo == risen)
-        coming = if is_restored { "was restored" } else { "came to the hem" }
-        text.contains("house of {risen.name} {coming}")
-          and (text.contains("{fallen.name} the ")
-            or text.contains("house of {fallen.name} failed"))
-      }
-    })
+    at = runs.find_where(run => run[0].day == entry.day) else panic("no House began on that day")
+    (fallen, risen) = (runs[at - 1][0].bathing.shampoo, runs[at][0].bathing.shampoo)
+    is_restored = runs[..at].any(run => run[0].bathing.shampoo == risen)
+    coming = if is_restored { "was restored" } else { "came to the hem" }
+    expect text.contains("house of {risen.name} {coming}")
+
+    weights = runs[at - 1].map(each => each.bathing.shower.defenses.bottle_grams)
+    var towers = 1
+    for next in 1..weights.size {
+      if weights[next] > weights[next - 1] { towers += 1 }
+    }
+
+    if text.contains("house of {fallen.name} failed") {
+      expect figure_after(text, "seen no more.") == towers
+    } else {
+      expect reading.words_of(text)
+        .join(" ")
+        .contains("{fallen.name} the {words.ordinal(towers).replace("-", " ")} ")
+    }
   }
 }
 
@@ -89,7 +100,19 @@ fn check_pin(audit: Audit) {
   }
 }
 
-fn check_nation(text: Str, mildew: sights.Mildew) {
+// The text is about the mildew that was on the hem on this day.
+fn check_nation(audit: Audit, text: Str, day: Int) {
+  days = audit.decade.days
+  mildew = days[day].mildew
+  var rank = 1
+  for earlier in 1..=day {
+    if days[earlier].cleansing is not none and days[earlier - 1].mildew.hue == mildew.hue {
+      rank += 1
+    }
+  }
+
+  title = if rank == 1 { "the" } else { "the {words.ordinal(rank)}" }
+  expect text.lower_ascii().contains("{title} {mildew.hue.name}")
   named = sights.Hue.all.filter(hue => reading.words_of(text.lower_ascii()).has(hue.name))
   expect named == [mildew.hue]
   if figure_of(text, "part") is some(tenths) { expect (tenths * 100 - mildew.extent).abs() <= 50 }
@@ -102,7 +125,7 @@ fn check_mildew(audit: Audit) {
   days = audit.decade.days
   settled = audit.only_one_saying("that we had subjects")
   expect settled.day == audit.first_day(day => day.mildew.extent >= 100)
-  check_nation(settled.text, days[settled.day].mildew)
+  check_nation(audit, settled.text, settled.day)
   for (cleansing, phrases) in [
     (Cleansing.laundered, laundry[..]),
     (Cleansing.scrubbed, scrubbing[..]),
@@ -110,13 +133,13 @@ fn check_mildew(audit: Audit) {
     _ = audit.told_on(:cleansing(cleansing), audit.first_day(day => day.cleansing == cleansing))
     for entry in audit.printed.filter(each => phrases.any(phrase => each.text.contains(phrase))) {
       expect days[entry.day].cleansing == cleansing
-      check_nation(entry.text, days[entry.day - 1].mildew)
+      check_nation(audit, entry.text, entry.day - 1)
     }
   }
 
   (last_word, left) = (audit.only_one_saying("We are stiff now").text, days[days.size - 1].mildew)
   expect last_word.contains("uninhabited") == (left.extent < 100)
-  if left.extent >= 100 { check_nation(last_word, left) }
+  if left.extent >= 100 { check_nation(audit, last_word, days.size - 1) }
 }
 
 fn check_plumbing(audit: Audit) {
