@@ -189,3 +189,9 @@ test "the editor tells the truth about an embrace, whatever caused it" {
   met = check_every_embrace(2).union(check_every_embrace(3))
   expect met.has(none) and Cause.all.all(cause => met.has(cause))
 }
+
+// With the window shut, this shower has one embrace of eight seconds.
+test "a long embrace isn't called inevitable because a brief one was" {
+  note = Audit.new(3).only_one_saying("detained us forty-one drips").note else ""
+  expect not note.contains("would have happened anyway")
+}
