@@ -32,7 +32,10 @@ fn true_cause(taken: Shower) -> Cause? {
 
 // What a reader would take the note to blame.
 fn stated_cause(note: Str) -> Cause? {
-  if note.contains("Several causes") or note.contains("would have happened anyway") { return none }
+  if ["Several causes", "anyway", "would still"].any(phrase => note.contains(phrase)) {
+    return none
+  }
+
   if note.contains("opened the door") { return :door }
   if note.contains("on one foot") { return :one_leg }
   if note.contains("new showerhead") { return :showerhead }
@@ -48,6 +51,16 @@ fn measure(note: Str, unit: Str) -> Int? {
   if after is none { none } else { numerals(before).last() }
 }
 
+// Some embrace may survive the shutting of the window, without being the one that's told of. So a
+// note that lets an open window off has to say what would have been left.
+fn check_acquittal(note: Str, taken: Shower) {
+  var shut = copy taken
+  shut.conditions.window_cm = 0
+  left = shut.run().embraces
+  expect (if note.contains("once") { 1 } else { measure(note, "times") else 0 }) == left.size
+  expect measure(note, "second") == left.map(embrace => embrace.seconds).max()
+}
+
 fn check_embrace_note(audit: Audit, note: Str, shower: Dated) {
   taken = shower.bathing.shower
   (conditions, cause) = (taken.conditions, true_cause(taken))
@@ -56,6 +69,7 @@ fn check_embrace_note(audit: Audit, note: Str, shower: Dated) {
   if measure(note, "km/h") is some(kph) { expect kph == conditions.wind_kph }
   if measure(note, "°C outside") is some(degrees) { expect degrees == conditions.outdoors }
   if cause is some(:hot_water) { expect numerals(note) == [conditions.water, 38] }
+  if cause is none and conditions.window_cm > 0 { check_acquittal(note, taken) }
   if cause is none | some(:hot_water | :warm_air) {
     says_shut = note.contains("window was shut") or note.contains("window was not among them")
     expect says_shut == (conditions.window_cm == 0)
