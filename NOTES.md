@@ -24,8 +24,8 @@
 - A footnote is printed under its paragraph. One that would repeat an earlier note refers to it.
 - The suspects for an embrace are tried in this order: the window, the door, standing on one leg, a
   new showerhead, hot water, warm air. The first whose absence would have prevented it is blamed.
-- A cause is judged for the whole shower. So "would have happened anyway" means that the shower
-  would still have had an embrace, though perhaps at another moment.
+- A cause is judged for the whole shower. If the window was open and no one suspect is to blame,
+  the note says how many embraces there would have been with it shut, and how long.
 - The family is home for at least a week between two journeys, and nothing new appears in the
   bathroom while it's away.
 - Every household has a partner who begins with weekends, a leg in a bag and a child. A roommate, an

@@ -32,10 +32,7 @@ fn true_cause(taken: Shower) -> Cause? {
 
 // What a reader would take the note to blame.
 fn stated_cause(note: Str) -> Cause? {
-  if ["Several causes", "anyway", "would still"].any(phrase => note.contains(phrase)) {
-    return none
-  }
-
+  if note.contains("Several causes") or note.contains("would still have been") { return none }
   if note.contains("opened the door") { return :door }
   if note.contains("on one foot") { return :one_leg }
   if note.contains("new showerhead") { return :showerhead }
@@ -204,8 +201,7 @@ test "the editor tells the truth about an embrace, whatever caused it" {
   expect met.has(none) and Cause.all.all(cause => met.has(cause))
 }
 
-// With the window shut, this shower has one embrace of eight seconds.
 test "a long embrace isn't called inevitable because a brief one was" {
   note = Audit.new(3).only_one_saying("detained us forty-one drips").note else ""
-  expect not note.contains("would have happened anyway")
+  expect note.ends_with("contact: once, for 8 seconds.")
 }

@@ -4,6 +4,7 @@ import /src/curtain/calendar
 import /src/curtain/entries { Subject }
 import /src/curtain/sights { Hue, Look, Remedy }
 import /src/world/bathroom { Bathing, Decade }
+import /src/world/shower { Shower }
 import ./causes
 
 pub type Editor {
@@ -51,6 +52,16 @@ fn Editor.window(edit self, number: Int, day: Int, bathing: Bathing) -> Text {
   }
 }
 
+// What's left with the window shut may be far less than the embrace that's told of, and come at
+// another moment, so the note says how much.
+fn despite_the_window(taken: Shower) -> Text {
+  left = causes.but_for(taken, :window).run().embraces
+  longest = left.map(embrace => embrace.seconds).max() else panic("the window wasn't blamed")
+  how_often = if left.size == 1 { "once, for" } else { "{left.size} times, for at most" }
+  "The window was open {taken.conditions.window_cm} cm. With it shut there would still have been "
+    + "contact: {how_often} {longest.with_noun("second")}."
+}
+
 fn Editor.embrace(edit self, number: Int, day: Int, place: Int) -> Text {
   bathing = @decade.days[day].bathings[place]
   conditions = bathing.shower.conditions
@@ -59,7 +70,7 @@ fn Editor.embrace(edit self, number: Int, day: Int, place: Int) -> Text {
       return "Several causes at once. The window was not among them."
     }
 
-    return "The window was open, but this one would have happened anyway."
+    return despite_the_window(bathing.shower)
   }
 
   aside = if conditions.window_cm == 0 {

@@ -152,7 +152,8 @@ Later that autumn the Arched Left detained us forty-one drips on private
 business, in the course of which it shouted. We were cold at the time, and
 have always thought the better of it for not minding.[15]
 
-    [15] The window was open, but this one would have happened anyway.
+    [15] The window was open 18 cm. With it shut there would still have
+         been contact: once, for 8 seconds.
 
 In the second winter the Arched Legs made the last of their ten
 pilgrimages. We had thought that the talks were going well.
