@@ -174,3 +174,7 @@ pub fn check_things(audit: Audit) {
   check_plumbing(audit)
   check_packet(audit)
 }
+
+test "White the Ninth doesn't die twice" {
+  expect Audit.new(325).saying("White the Ninth").size <= 1
+}
