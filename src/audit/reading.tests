@@ -77,6 +77,15 @@ test "every number that the curtain writes reads back as itself" {
   }
 }
 
+// The number of a House's tower, as 21 is in "Blue the Twenty-first".
+pub fn regnal_number(text: Str, house: Str) -> Int? {
+  rest = try text.cut_text("{house} the ").1
+  said = try rest.lower_ascii().split_in(ascii_set(" ,.")).map(word => copy word).first()
+  List.filled_by(100, n => words.ordinal(n)).find(said)
+}
+
+expect regnal_number("It ended with Blue the Twenty-first, a light tower.", "Blue") == 21
+
 // The legs that a text names, in order, as in ["Left Leg", "Stout Right"].
 pub fn legs_named(text: Str) -> List<Text> {
   said = words_of(text)

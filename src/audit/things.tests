@@ -3,8 +3,8 @@ import /src/curtain/sights { Cleansing, Remedy }
 import /src/curtain/words
 import /src/world/bathroom { Day }
 import /src/world/defenses { Defenses }
-import ./reading { figure_after, figure_of, legs_named }
-import ./record { Audit, contacts_in, embraces_in }
+import ./reading { figure_after, figure_of, legs_named, regnal_number }
+import ./record { Audit, Dated, contacts_in, embraces_in }
 
 pub fn is_in_use(remedy: Remedy, held: Defenses) -> Bool {
   match remedy {
@@ -48,7 +48,36 @@ fn check_gift(audit: Audit, remedy: Remedy) {
   }
 }
 
-// A House is a run of one color on the hem, and has a tower for each time that it got heavier.
+// How many bottles of a color these showers had. One that's lighter than the last is the same.
+fn bottles_of(color: sights.Color, on_hem: [Dated]) -> Int {
+  var bottles = 0, last: Int? = none
+  for each in on_hem {
+    grams = each.bathing.shower.defenses.bottle_grams
+    is_counted = each.bathing.shampoo == color
+    if is_counted and not (last is some(had) and grams <= had) { bottles += 1 }
+    last = if is_counted { grams } else { none }
+  }
+
+  bottles
+}
+
+// A tower that's gone stays gone, so a reader only ever sees a House's numbers rise.
+fn check_reigns(audit: Audit) {
+  for color in sights.Color.all {
+    house = words.capitalized(color.name)
+    reigns = audit.printed.filter_map(each => {
+      if each.text.contains("House of {house} failed") {
+        figure_after(each.text, "seen no more.")
+      } else {
+        regnal_number(each.text, house)
+      }
+    })
+
+    for at in 1..reigns.size { expect reigns[at - 1] < reigns[at] }
+  }
+}
+
+// A House reigns for as long as its color is on the hem.
 fn check_brands(audit: Audit) {
   on_hem = audit.showers.filter(each => each.bathing.shower.defenses.bottle_grams > 0)
   runs = on_hem.chunks_by(each => each.bathing.shampoo)
@@ -60,18 +89,11 @@ fn check_brands(audit: Audit) {
     coming = if is_restored { "was restored" } else { "came to the hem" }
     expect text.contains("house of {risen.name} {coming}")
 
-    weights = runs[at - 1].map(each => each.bathing.shower.defenses.bottle_grams)
-    var towers = 1
-    for next in 1..weights.size {
-      if weights[next] > weights[next - 1] { towers += 1 }
-    }
-
+    towers = bottles_of(fallen, on_hem[..runs[..at].sum(run => run.size)])
     if text.contains("house of {fallen.name} failed") {
       expect figure_after(text, "seen no more.") == towers
     } else {
-      expect reading.words_of(text)
-        .join(" ")
-        .contains("{fallen.name} the {words.ordinal(towers).replace("-", " ")} ")
+      expect regnal_number(text, fallen.name) == towers
     }
   }
 }
@@ -168,6 +190,7 @@ fn check_packet(audit: Audit) {
 pub fn check_things(audit: Audit) {
   for remedy in Remedy.all { check_gift(audit, remedy) }
   check_brands(audit)
+  check_reigns(audit)
   check_magnets(audit)
   check_pin(audit)
   check_mildew(audit)
