@@ -30,6 +30,8 @@
   bathroom while it's away.
 - Every household has a partner who begins with weekends, a leg in a bag and a child. A roommate, an
   earlier suitor, a wedding, a pet, a marathon and a new showerhead depend on the seed.
+- Shampoo bottles are numbered by color, through the whole decade, from the first that the curtain
+  saw on its hem.
 - The child's grabs aren't counted among a year's embraces.
 - The curtain writes at the end of the decade, so an early entry may mention what it saw later. It
   can hear and smell, and its wording adds small details that aren't simulated, such as two towels.

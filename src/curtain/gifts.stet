@@ -99,11 +99,14 @@ fn successions(known: Memory, edit pen: Quill) -> List<Entry> {
     if fallen.towers < 6 or events.size == 3 { continue }
     is_restored = line[..at].any(house => house.color == risen.color)
     coming = if is_restored { "was restored" } else { "came to the Hem" }
-    last = "{capitalized(fallen.color.name)} the {capitalized(ordinal(fallen.towers))}"
+
+    // A House that has been restored goes on counting from its earlier reigns.
+    served = line[..at].filter(house => house.color == fallen.color).sum(house => house.towers)
+    last = "{capitalized(fallen.color.name)} the {capitalized(ordinal(served))}"
     text = if events.is_empty() {
       "{fallen.name()} failed, and {risen.name()} {coming}. It should be explained that every "
         + "tower comes to us heavy, and grows lighter with each Rain, and at the last makes a "
-        + "rude noise and is seen no more. {capitalized(number(fallen.towers))} of that line had "
+        + "rude noise and is seen no more. {capitalized(number(served))} of that line had "
         + "served us, and all went the same way."
     } else {
       pen.pick("succession", [
