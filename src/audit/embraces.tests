@@ -1,6 +1,7 @@
 // The great embraces: who had each, for how long, what they did, and why it's called great.
 import /src/curtain/sights { Embrace }
 import /src/curtain/words
+import /src/world/diary
 import ./reading { figure_after, figure_of, legs_named }
 import ./record { Audit, Dated, year_of }
 
@@ -113,4 +114,27 @@ pub fn check_silence(audit: Audit) {
     audit.showers_between(0, first_grab).filter(each => has_contact(each)).map(each => each.day)
   expect days.has(began.day - 1) and days.has(ended.day)
   for at in 1..days.size { expect days[at] - days[at - 1] - 1 <= ended.day - began.day }
+}
+
+test "a leg that has never been embraced doesn't take the curtain back" {
+  expect not Audit.new(13).only_one_saying("Long Silence was ended").text.contains("took us back")
+}
+
+// These are the paragraphs that tell of a shower during an upheaval.
+fn embraces_during(seed: u64, upheaval: diary.Upheaval) -> List<Text> {
+  audit = Audit.new(seed)
+  told = audit.printed.filter(each => {
+    each.subject is some(:embrace(_)) and audit.decade.home.diary.on(each.day) == upheaval
+  })
+
+  expect told.size > 0
+  told.map(each => each.text)
+}
+
+test "the leg in the bag, which stays out of the Rain, doesn't join in an embrace" {
+  expect embraces_during(73, :plaster).all(text => legs_named(text).size == 1)
+}
+
+test "legs that stand without washing aren't covered in soap" {
+  expect embraces_during(1905, :grief).all(text => not text.contains("soap"))
 }
