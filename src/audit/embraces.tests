@@ -1,14 +1,39 @@
 // The great embraces: who had each, for how long, what they did, and why it's called great.
 import /src/curtain/sights { Embrace }
 import /src/curtain/words
+import /src/world/bathroom
 import /src/world/diary
 import ./reading { figure_after, figure_of, legs_named }
 import ./record { Audit, Dated, year_of }
 
 fn has_contact(shower: Dated) -> Bool { shower.bathing.outcome.embraces.size > 0 }
 
+// Whether this leg had been embraced on an earlier day.
+fn had_before(audit: Audit, shower: Dated, embrace: Embrace) -> Bool {
+  audit.showers_between(0, shower.day).any(each => {
+    each.bathing.role == shower.bathing.role
+      and each.bathing.outcome.embraces.any(earlier => earlier.side == embrace.side)
+  })
+}
+
+// The book says that the leg in the bag kept out of the Rain, and that nobody washed in the Long
+// Rains. No account of an embrace may say otherwise.
+fn check_circumstances(audit: Audit, text: Str, shower: Dated) {
+  if shower.bathing.shower.stance.bagged is some(side) {
+    expect not legs_named(text).has(audit.leg(shower.bathing.role, side))
+  }
+
+  if audit.decade.home.diary.on(shower.day) == :grief {
+    expect not ["soap", "wash", "lather", "foam"].any(word => text.contains(word))
+  }
+}
+
 // The first leg that's named is the one that was embraced, and any other is its fellow.
 fn check_leg(audit: Audit, text: Str, shower: Dated, embrace: Embrace) {
+  if ["again sought", "us back"].any(phrase => text.contains(phrase)) {
+    expect had_before(audit, shower, embrace)
+  }
+
   named = legs_named(text)
   expect named.first() == audit.leg(shower.bathing.role, embrace.side)
   fellow = audit.leg(shower.bathing.role, if embrace.side is :left { :right } else { :left })
@@ -32,18 +57,14 @@ fn check_greatest(audit: Audit, text: Str, shower: Dated) {
   check_leg(audit, text, shower, greatest)
   check_reply(text, greatest)
   if text.contains("sought our embrace") {
-    had_before = audit.showers_between(0, shower.day).any(each => {
-      each.bathing.role == shower.bathing.role
-        and each.bathing.outcome.embraces.any(embrace => embrace.side == greatest.side)
-    })
-
-    expect text.contains("again sought") == had_before
+    expect text.contains("again sought") == had_before(audit, shower, greatest)
   }
 }
 
 fn check_embrace(audit: Audit, text: Str, shower: Dated) {
   (role, embraces) = (shower.bathing.role, shower.bathing.outcome.embraces)
   expect embraces.size > 0
+  check_circumstances(audit, text, shower)
   if text.contains("Great Congress") {
     expect figure_after(text, "{audit.pair(role)} sought us") == embraces.size and embraces.size > 2
   } else if text.contains("We feared a war") {
@@ -137,4 +158,11 @@ test "the leg in the bag, which stays out of the Rain, doesn't join in an embrac
 
 test "legs that stand without washing aren't covered in soap" {
   expect embraces_during(1905, :grief).all(text => not text.contains("soap"))
+}
+
+// Few books have a great embrace in the bag or in the Long Rains, and each has just one wording.
+test "an embrace fits its circumstances, however it's worded" {
+  set_time_limit(120s)
+  decade = bathroom.simulate_decade(each(u64(73), 1905))
+  for wording in 0..30 { check_embraces(Audit.worded(decade, u64(wording))) }
 }

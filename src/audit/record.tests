@@ -59,8 +59,10 @@ fn read_back(page: Str, chapters: [Chapter]) -> List<Printed> {
   printed
 }
 
-pub fn Audit.new(seed: u64) -> Audit {
-  decade = bathroom.simulate_decade(seed)
+pub fn Audit.new(seed: u64) -> Audit { Audit.worded(bathroom.simulate_decade(seed), seed) }
+
+// This seed only chooses the wordings.
+pub fn Audit.worded(take decade: Decade, seed: u64) -> Audit {
   chapters = book.history(decade, seed)
   printed = read_back(book.annotated(chapters, decade, seed), chapters)
   var showers = List<Dated>()
