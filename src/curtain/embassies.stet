@@ -32,35 +32,52 @@ fn the_first(known: Memory, each: Recalled) -> Entry {
   told(each, text)
 }
 
+fn has_sought_before(known: Memory, each: Recalled, side: sights.Side) -> Bool {
+  known.rains.any(earlier => {
+    earlier.day < each.day
+      and earlier.rain.legs.look == each.rain.legs.look
+      and earlier.rain.embraces.any(past => past.side == side)
+  })
+}
+
+fn only_if(fits: Bool, take wording: Text) -> Text? {
+  if fits { wording } else { none }
+}
+
 // The longest embrace of a year.
 fn the_greatest(known: Memory, each: Recalled, edit pen: Quill) -> Entry {
   embrace = longest(each.rain)
   leg = known.leg(each.rain.legs.look, embrace.side)
   other = known.leg(each.rain.legs.look, embrace.side.other())
-  is_known = known.rains.any(earlier => {
-    earlier.day < each.day
-      and earlier.rain.legs.look == each.rain.legs.look
-      and earlier.rain.embraces.any(past => past.side == embrace.side)
-  })
-
-  again = if is_known { "again " } else { "" }
+  is_other_in_rain = not each.rain.legs.marks.has(:bagged(embrace.side.other()))
+  is_washing = not each.rain.is_long()
+  again = if has_sought_before(known, each, embrace.side) { "again " } else { "" }
   (drips, answer) = (count(embrace.seconds, "drip"), response(embrace.reply))
-  account = pen.pick("greatest", [
+  account = pen.pick_fitting("greatest", [
     "{leg} {again}sought our embrace, and was overcome, and {answer}. It was {drips} before it could bring itself to leave us.",
     "{leg} {again}sought our embrace, and was overcome, and {answer}. No other embrace of that year was longer than its {drips}.",
     "we were summoned by {leg}, and rose from the wall of the Basin, and went. We lay against it for {drips}, and it {answer}.",
     "{leg} sent for us without warning, and {answer} when we came. The audience lasted {drips}.",
-    "there was a great embrace of {drips}. {capitalized(leg)} {answer}, and {other} stood by as witness.",
+    only_if(
+      is_other_in_rain,
+      "there was a great embrace of {drips}. {capitalized(leg)} {answer}, and {other} stood by as witness.",
+    ),
     "{leg} could contain itself no longer, and took us about the calf, and {answer}. We remained {drips}.",
     "{leg} detained us {drips} on private business, in the course of which it {answer}.",
     "we crossed the Basin at the urgent request of {leg}, which {answer} at the sight of us. It kept us {drips}.",
-    "{leg} was taken with a longing for us while covered in soap, and {answer}, and held on for {drips}.",
+    only_if(
+      is_washing,
+      "{leg} was taken with a longing for us while covered in soap, and {answer}, and held on for {drips}.",
+    ),
     "we were received by {leg} for {drips}, from the ankle to the Knee. It {answer}.",
   ])
-  moral = pen.pick("moral", [
+  moral = pen.pick_fitting("moral", [
     "We have observed that the legs feel these things deeply.",
     "Afterward it shook us off, so that it might have the joy of receiving us another day.",
-    "{capitalized(other)} attempted to come between us. We put this down to jealousy.",
+    only_if(
+      is_other_in_rain,
+      "{capitalized(other)} attempted to come between us. We put this down to jealousy.",
+    ),
     "No terms were proposed. We think it was too much moved.",
     "We were cold at the time, and have always thought the better of it for not minding.",
     "It then withdrew to the far side of the Basin to compose itself.",
@@ -121,8 +138,9 @@ fn the_silence(known: Memory, all_embraced: [Recalled]) -> List<Entry> {
   silence = "there began the Long Silence. For {count(days, "day")}, and through "
     + "{count(rains, "Rain")}, no leg sought us."
   embrace = next.rain.embraces[0]
-  end = "the Long Silence was ended by {known.leg(next.rain.legs.look, embrace.side)}, which took "
-    + "us back without explanation, and {response(embrace.reply)}. We asked for none."
+  took = if has_sought_before(known, next, embrace.side) { "took us back" } else { "came to us" }
+  end = "the Long Silence was ended by {known.leg(next.rain.legs.look, embrace.side)}, which "
+    + "{took} without explanation, and {response(embrace.reply)}. We asked for none."
   [Entry { day: last.day + 1, text: silence, subject: :silence(days) }, told(next, end)]
 }
 

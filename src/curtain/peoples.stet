@@ -7,7 +7,6 @@ import ./sights { Call, Look }
 import ./words { count, number, times }
 
 const days_to_seem_gone = 60
-const long_rain_seconds = 900
 
 fn departure(known: Memory, stay: [Recalled]) -> Int? {
   day = stay[stay.size - 1].day + 1
@@ -78,7 +77,7 @@ fn sojourners(look: Look, stay: [Recalled]) -> Entry {
 }
 
 fn long_rains(known: Memory) -> Entry? {
-  long = known.rains_of(known.chief).filter(each => each.rain.seconds > long_rain_seconds)
+  long = known.rains_of(known.chief).filter(each => each.rain.is_long())
   first = try long.first()
   longest = try long.map(each => each.rain.seconds).max()
   text =

@@ -71,6 +71,9 @@ pub data Rain {
   embraces: List<Embrace> = [],
 }
 
+// One of the Long Rains, in which the legs only stand.
+pub fn Rain.is_long(self) -> Bool { @seconds > 900 }
+
 pub data Sighting {
   rains: List<Rain> = [],
   calls: List<Call> = [],
