@@ -205,3 +205,11 @@ test "a long embrace isn't called inevitable because a brief one was" {
   note = Audit.new(3).only_one_saying("detained us forty-one drips").note else ""
   expect note.ends_with("contact: once, for 8 seconds.")
 }
+
+test "a window that stands open for the paint isn't shut for the child, or opened for the steam" {
+  (seed, phrase) = each((u64(75), "window was shut"), (14, "opened the window"))
+  audit = Audit.new(seed)
+  painting = audit.printed.filter(each => audit.decade.home.diary.on(each.day) == :painting)
+  expect painting.any(each => (each.note else "").contains("stood open throughout"))
+  expect not painting.any(each => (each.note else "").contains(phrase))
+}
