@@ -122,8 +122,16 @@ fn check_last_note(audit: Audit, note: Str) {
   expect numerals(note) == [contacts_in(audit.showers), audit.showers.size, if_shut]
 }
 
+// The window stands open all through the painting. So whatever a note of those days is about, it
+// can't find the window shut, or have it opened for anything else.
+fn check_open_window(note: Str) {
+  expect not note.contains("window was shut") and not note.contains("not among them")
+  expect note.contains("paint") or not note.contains("opened the window")
+}
+
 fn check_note(audit: Audit, entry: Printed, note: Str) {
   (home, today) = (audit.decade.home, audit.decade.days[entry.day])
+  if home.diary.on(entry.day) == :painting { check_open_window(note) }
   match entry.subject else panic("only an entry with a subject has a note") {
     :embrace(place) =>
       check_embrace_note(audit, note, Dated { day: entry.day, bathing: today.bathings[place] })
@@ -199,6 +207,23 @@ test "the editor tells the truth about an embrace, whatever caused it" {
   set_time_limit(120s)
   met = check_every_embrace(2).union(check_every_embrace(3))
   expect met.has(none) and Cause.all.all(cause => met.has(cause))
+}
+
+// The editor has many ways to blame the window, so each embrace is footnoted over and over.
+test "whatever happens during the painting, its note has the window open" {
+  audit = Audit.new(each(u64(1), 2, 3))
+  showers = audit.showers_during(:painting)
+  expect contacts_in(showers) > 0
+  for shower in showers {
+    var editor = Editor.new(audit.decade)
+    check_open_window(editor.note(1, shower.day, :grab))
+    for place, bathing in audit.decade.days[shower.day].bathings {
+      if bathing.outcome.embraces.is_empty() { continue }
+      for number in 2..20 {
+        check_open_window(editor.note(number, shower.day, :embrace(place)))
+      }
+    }
+  }
 }
 
 test "a long embrace isn't called inevitable because a brief one was" {
