@@ -26,6 +26,9 @@ fn Editor.bathings(self, start: Int, end: Int) -> List<Bathing> {
   @decade.days[start..end].flat_map(day => day.bathings)
 }
 
+// The window stands open on these days, whether or not anybody is showering.
+fn Editor.is_painting(self, day: Int) -> Bool { @decade.home.diary.on(day) == :painting }
+
 // The editor tires of the window as the book goes on.
 fn Editor.window(edit self, number: Int, day: Int, bathing: Bathing) -> Text {
   conditions = bathing.shower.conditions
@@ -34,6 +37,7 @@ fn Editor.window(edit self, number: Int, day: Int, bathing: Bathing) -> Text {
   match @window_notes.size {
     1 => "{date(day)}. The window was open {open}, in a wind of {wind}."
     2 => "The window was open {open}. It was {conditions.outdoors} °C outside."
+    3 if @is_painting(day) => "The window was open to let the paint dry."
     3 => "{@name(bathing)} had opened the window to let the steam out."
     4 => "The window."
     5 => "Wind of {wind}. The window was open."
@@ -150,6 +154,12 @@ fn Editor.short_rains(self, day: Int) -> Text {
     + "weighed 3.4 kg."
 }
 
+fn Editor.grab(self, day: Int) -> Text {
+  window = if @is_painting(day) { "open, but the plastic was dry" } else { "shut" }
+  "{date(day)}. The window was {window} and the water was off. The editor can find no cause. It "
+    + "appears to have been on purpose."
+}
+
 table species(hue: Hue) -> Str {
   :pink   => "Serratia marcescens."
   :black  => "Cladosporium."
@@ -198,8 +208,7 @@ fn Editor.facts(edit self, number: Int, day: Int, subject: Subject) -> Text {
     :confetti => "The household acquired a second toaster at about this time."
     :short_rains => @short_rains(day)
     :first_bath => "Eight centimeters of water, tested with an elbow."
-    :grab => "{date(day)}. The window was shut and the water was off. The editor can find no "
-      + "cause. It appears to have been on purpose."
+    :grab => @grab(day)
     :torn_ring => "The rings are not rated for eleven kilograms."
     :hiding => "The curtain is transparent."
     :mildew(hue) => species(hue)
