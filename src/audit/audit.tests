@@ -1,5 +1,6 @@
 // Checks what a printed book says against what happened.
 import ./embraces
+import ./hindsight
 import ./notes
 import ./people
 import ./reckonings
@@ -14,6 +15,7 @@ fn check_book(seed: u64) {
   embraces.check_silence(audit)
   people.check_people(audit)
   things.check_things(audit)
+  hindsight.check_hindsight(audit)
   notes.check_notes(audit)
 }
 
