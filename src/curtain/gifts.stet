@@ -151,8 +151,8 @@ fn lost_jewels(known: Memory) -> List<Entry> {
         "{if had == 1 { "our last jewel was" } else { "our jewels were" }} taken from us, in haste "
           + "and without a hearing. The Basin was searched for more. We were not accused of "
           + "anything, and we keep the brown rings where they were."
-      1 => "a second jewel left us, and went down the Drain after the first. We wear the one that "
-        + "remains somewhat to the side."
+      1 => "a second jewel left us, and went down the Drain after the first. We wore the one that "
+        + "remained somewhat to the side."
       else => "one of our three jewels, which had for some time been weeping brown, fell from the "
         + "Hem and went down the Drain. Nothing that has gone that way has sent back any report."
     }

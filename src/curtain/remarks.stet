@@ -1,5 +1,6 @@
 // What the curtain makes of an event, once it has given the facts. Each book gets one remark for
-// each subject, so that no two histories read quite alike. A remark adds no facts about the legs.
+// each subject, so that no two histories read quite alike. A remark adds no facts about the legs,
+// and has to be true of any decade, as seen from its end.
 import ./entries { Subject }
 import ./quill { Quill }
 import ./sights { Remedy }
@@ -22,9 +23,9 @@ fn on_remedy(remedy: Remedy) -> List<Text> {
       "They continued to draw upon its contents, but we understood that the title was ours.",
     ]
     :magnets => [
-      "We know of no other curtain that has been so honored, nor of any other curtain.",
+      "We knew of no other curtain that had been so honored, nor of any other curtain.",
       "We found that we could no longer go where we liked, and understood that we had been crowned.",
-      "They are heavy, but we have never complained of them, knowing what they must have cost.",
+      "They were heavy, but we never complained of them, knowing what they must have cost.",
     ]
     :clothespin => [
       "We were not told who the enemy was. It is a measure of the Fortress that he never came.",
@@ -94,7 +95,7 @@ fn choices(subject: Subject) -> List<Text> {
     ]
     :hiding => [
       "We are proud to say that we gave nothing away.",
-      "We have never before been tested as an ally, and we did not stir.",
+      "We had not before been trusted with a secret, and we did not stir.",
       "They will not be given up while we have a ring left to hang by.",
     ]
     :showerhead => [

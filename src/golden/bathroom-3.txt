@@ -184,8 +184,8 @@ them to have been priests.[18]
 
 In the same winter we were invested with three black jewels, which were
 fixed along our Hem. They have so great a love for the Basin that they
-leap to it from a toe's breadth away, and take us with them. We know of no
-other curtain that has been so honored, nor of any other curtain. Of the
+leap to it from a toe's breadth away, and take us with them. We knew of no
+other curtain that had been so honored, nor of any other curtain. Of the
 one hundred Rains before this, seventeen had brought an embrace; of as
 many after, six. We understand that those who have paid their respects
 feel less need to call.[19]
@@ -307,7 +307,7 @@ gone that way has sent back any report.[31]
     [31] Rust.
 
 In the fifth autumn a second jewel left us, and went down the Drain after
-the first. We wear the one that remains somewhat to the side.[32]
+the first. We wore the one that remained somewhat to the side.[32]
 
     [32] The drain was slow after this.
 
@@ -513,8 +513,8 @@ The Tenth Year, called the Year of the Asylum
 In the tenth spring the Small Legs fled to us for asylum, and stood behind
 us in the dry Basin, shaking, and making a small high noise. The Elder
 Legs came in pursuit, and searched the whole country very slowly, and
-passed within a toe's breadth, and could not find them. We have never
-before been tested as an ally, and we did not stir.[51]
+passed within a toe's breadth, and could not find them. We had not before
+been trusted with a secret, and we did not stir.[51]
 
     [51] The curtain is transparent.
 
