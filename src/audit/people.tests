@@ -158,3 +158,12 @@ pub fn check_people(audit: Audit) {
   check_birth(audit)
   check_callers(audit)
 }
+
+// In each of these, the season turns on the next day.
+test "the lodger's last shower and the confetti are told in the season that they happened in" {
+  lodger = Audit.new(446)
+  expect lodger.about(:lease_ended)[0].day == lodger.showers_of(:roommate).last()?.day
+
+  wedding = Audit.new(14)
+  expect wedding.about(:confetti)[0].day == wedding.spans(:honeymoon)[0].start - 1
+}
