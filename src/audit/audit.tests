@@ -10,6 +10,7 @@ import ./things
 fn check_book(seed: u64) {
   audit = Audit.new(seed)
   reckonings.check_dates(audit)
+  reckonings.check_presence(audit)
   reckonings.check_reckonings(audit)
   embraces.check_embraces(audit)
   embraces.check_silence(audit)

@@ -1,5 +1,6 @@
 // The curtain's dates and totals.
-import ./reading { figure_after, figure_of }
+import /src/world/household { Role }
+import ./reading { figure_after, figure_of, words_of }
 import ./record { Audit, date_of, embraces_in, year_of }
 
 const ordinals = [
@@ -26,6 +27,25 @@ pub fn check_dates(audit: Audit) {
     }
 
     expect openings.any(opening => entry.text.starts_with(opening))
+  }
+}
+
+// Whoever or whatever an entry opens with was in the bathroom on the day that it's dated.
+pub fn check_presence(audit: Audit) {
+  for entry in audit.printed {
+    if entry.text.contains("Legs vanished") { continue }
+    today = audit.decade.days[entry.day]
+    opening = words_of(entry.text).first_items(8).join(" ")
+    for role in Role.all {
+      names = [audit.pair(role), audit.leg(role, :left), audit.leg(role, :right)]
+      if names.any(name => opening.contains(name)) {
+        expect today.bathings.any(bathing => bathing.role == role)
+      }
+    }
+
+    if opening.contains("Small Legs") { expect today.calls.any(call => call.look is :very_small) }
+    if opening.contains("small circles") { expect today.things.has(:confetti) }
+    if opening.contains("flat packet") { expect today.things.has(:packet) }
   }
 }
 
