@@ -1,5 +1,6 @@
 // Who came and went, and what befell them.
 import /src/curtain/sights { Look }
+import /src/world/diary { Span }
 import /src/world/household { Pet, Role }
 import ./reading { figure_after, figure_of, legs_named }
 import ./record { Audit, days_spanned, embraces_in }
@@ -26,7 +27,7 @@ fn Audit.looks(self, role: Role) -> Str { telltale(@decade.home.person(role).loo
 fn check_lodger(audit: Audit) {
   stay = audit.showers_of(:roommate)
   expect audit.saying("a second pair").size == min(stay.size, 1)
-  text = audit.told_on(:lease_ended, stay.last().map(last => last.day + 1)) else return
+  text = audit.told_on(:lease_ended, stay.last()?.day) else return
   expect audit.only_one_saying("a second pair").text.contains(audit.looks(:roommate))
   expect text.contains(audit.pair(:roommate))
   expect figure_after(text, "had sought us") == embraces_in(stay)
@@ -90,6 +91,16 @@ fn check_marks(audit: Audit) {
   }
 }
 
+// The journey's own days, and those next to it on which no legs came in.
+fn days_deserted(audit: Audit, journey: Span) -> Int {
+  is_deserted = audit.decade.days.map(day => day.bathings.is_empty())
+  expect is_deserted[journey.start..journey.end].all(each => each)
+  var start = journey.start, end = journey.end
+  while is_deserted[start - 1] { start -= 1 }
+  while is_deserted[end] { end += 1 }
+  end - start
+}
+
 fn check_journeys(audit: Audit) {
   vacations = audit.spans(:vacation)
   expect audit.about(:vacation).size == min(vacations.size, 1)
@@ -104,9 +115,9 @@ fn check_journeys(audit: Audit) {
   honeymoons = audit.spans(:honeymoon)
   expect audit.about(:confetti).size == honeymoons.size
   for entry in audit.about(:confetti) {
-    back = entry.day + (figure_after(entry.text, "all the legs went away together for") else 0)
-    expect entry.day <= honeymoons[0].start and honeymoons[0].end <= back
-    expect audit.showers_between(entry.day, back).is_empty()
+    expect entry.day == honeymoons[0].start - 1
+    expect figure_after(entry.text, "all the legs went away together for")
+      == days_deserted(audit, honeymoons[0])
     expect entry.text.contains("On their return the {audit.pair(audit.decade.home.mother)} had")
   }
 }

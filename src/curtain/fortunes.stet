@@ -108,7 +108,9 @@ fn journeys(known: Memory) -> List<Entry> {
     text = "small circles of colored paper were found upon the Tiles, and all the legs went away "
       + "together for {count(feast.end - feast.start, "day")}.{nails} It had every appearance of "
       + "the celebration of a treaty."
-    events.push(Entry { day: feast.start, text, subject: :confetti })
+    day = known.days.find_where(sighting => sighting.things.has(:confetti))
+      else panic("the feast left confetti")
+    events.push(Entry { day, text, subject: :confetti })
   }
 
   events

@@ -20,11 +20,11 @@ test "the leg that goes into the bag is the one that comes out, six weeks later"
 test "an absence is told by what it leaves on the floor" {
   var days = days_of(10, []) + List.filled(8, Sighting {}) + days_of(10, [:tanned])
   expect chronicle(Memory.new(days)).is_empty()
-  (day, thing, subject) =
-    each((18, sights.Thing.sand, entries.Subject.vacation), (9, :confetti, :confetti))
+  (day, thing, told_on, subject) =
+    each((18, sights.Thing.sand, 10, entries.Subject.vacation), (9, :confetti, 9, :confetti))
   days[day].things.push(thing)
   events = chronicle(Memory.new(days))
-  expect events.map(event => (event.day, event.subject)) == [(10, subject)]
+  expect events.map(event => (event.day, event.subject)) == [(told_on, subject)]
   expect events[0].text.contains("for eight days")
 }
 

@@ -8,9 +8,10 @@ import ./words { count, number, times }
 
 const days_to_seem_gone = 60
 
+// The day of their last Rain, if they've been gone for long enough since.
 fn departure(known: Memory, stay: [Recalled]) -> Int? {
-  day = stay[stay.size - 1].day + 1
-  if day + days_to_seem_gone < known.days.size { day } else { none }
+  day = stay[stay.size - 1].day
+  if day + 1 + days_to_seem_gone < known.days.size { day } else { none }
 }
 
 fn natives(known: Memory, look: Look, stay: [Recalled]) -> List<Entry> {
@@ -51,10 +52,10 @@ fn pilgrims(known: Memory, look: Look, stay: [Recalled], forerunner: Look?) -> L
 
   var events: List<Entry> = [Entry { day: stay[0].day, text: arrival, subject: :guest(look) }]
   if departure(known, stay) is some(day) {
-    weeks = (day - stay[0].day).ceil_div(7)
+    weeks = (day + 1 - stay[0].day).ceil_div(7)
     text = "{pair} made the last of their {number(weeks)} pilgrimages. We had thought that the "
       + "talks were going well."
-    events.push(Entry { day: day - 1, text })
+    events.push(Entry { day, text })
   } else if stay.first_where(each => not calendar.is_weekend(each.day)) is some(settled) {
     if first_embrace(known, look, stay) is some(submission) { events.push(submission) }
     text = "{pair} came on a day that was not one of their two, and they have dwelt among us ever "

@@ -25,6 +25,6 @@ test "weekend legs that stop coming have their visits counted" {
 
 test "legs that were here first are natives, and a fortnight's stay is an embassy" {
   expect told(day => day < 100).map(event => (event.day, event.subject))
-    == [(0, none), (100, :lease_ended)]
+    == [(0, none), (99, :lease_ended)]
   expect told(day => 70 <= day < 84)[0].text.contains("remained fourteen days")
 }
