@@ -178,3 +178,8 @@ test "the lodger's last shower and the confetti are told in the season that they
   wedding = Audit.new(14)
   expect wedding.about(:confetti)[0].day == wedding.spans(:honeymoon)[0].start - 1
 }
+
+// Nobody showers on the wedding day, but the pet looks in.
+test "all the legs aren't away on a day when four of them come in" {
+  expect Audit.new(141).about(:confetti)[0].text.contains("together for sixteen days")
+}
