@@ -93,7 +93,7 @@ fn check_marks(audit: Audit) {
 
 // The journey's own days, and those next to it on which no legs came in.
 fn days_deserted(audit: Audit, journey: Span) -> Int {
-  is_deserted = audit.decade.days.map(day => day.bathings.is_empty())
+  is_deserted = audit.decade.days.map(day => day.bathings.is_empty() and day.calls.is_empty())
   expect is_deserted[journey.start..journey.end].all(each => each)
   var start = journey.start, end = journey.end
   while is_deserted[start - 1] { start -= 1 }

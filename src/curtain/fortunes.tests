@@ -42,3 +42,21 @@ test "a journey isn't missed because the legs skipped some Rains before it or af
   days[day].things.push(thing)
   expect chronicle(Memory.new(days)).map(event => event.subject) == [subject]
 }
+
+test "no legs of any kind came in while all the legs were away" (visits: [Bool; 8], is_bath: Bool) {
+  var days = days_of(10, []) + List.filled(24, Sighting {}) + days_of(10, [])
+  days[13].things.push(:confetti)
+  var start = 10, end = 34
+  for at, has_visit in visits {
+    if not has_visit { continue }
+    day = if at < 4 { 10 + at } else { 26 + at }
+    if at < 4 { start = day + 1 } else { end = min(end, day) }
+    if is_bath {
+      days[day].rains.push(Rain { legs: Legs { look: :stout } })
+    } else {
+      days[day].calls.push(sights.Call { look: :four_soft, deed: :stood })
+    }
+  }
+
+  expect chronicle(Memory.new(days))[0].text.contains("together for {count(end - start, "day")}.")
+}
