@@ -60,26 +60,26 @@ fn the_flecks(known: Memory) -> Entry? {
   Entry { day: first.day, text, subject: :paint }
 }
 
-// The days from `start` up to `end` had none of the Rains in question.
+// The legs in question weren't seen from `start` up to `end`.
 data Absence { start: Int, end: Int }
 
-fn absences(rains: [Recalled]) -> List<Absence> {
+fn absences(days_seen: [Int]) -> List<Absence> {
   List
-    .filled_by(max(rains.size - 1, 0), at => Absence {
-      start: rains[at].day + 1,
-      end: rains[at + 1].day,
+    .filled_by(max(days_seen.size - 1, 0), at => Absence {
+      start: days_seen[at] + 1,
+      end: days_seen[at + 1],
     })
     .filter(absence => absence.end - absence.start >= days_to_be_missed)
 }
 
-// Whether the thing lay on the floor at any time from the last Rain before it to the first after.
+// Whether the thing lay on the floor at any time from the day before it to the day of return.
 fn Absence.left(self, thing: sights.Thing, known: Memory) -> Bool {
   known.days[@start - 1..@end + 1].any(sighting => sighting.things.has(thing))
 }
 
 fn journeys(known: Memory) -> List<Entry> {
   var events = List<Entry>()
-  sandy = absences(known.rains_of(known.chief)).filter(absence => {
+  sandy = absences(known.rains_of(known.chief).map(each => each.day)).filter(absence => {
     absence.left(:sand, known)
       and known.days[absence.end].rains.any(rain => rain.legs.marks.has(:tanned))
   })
@@ -97,7 +97,7 @@ fn journeys(known: Memory) -> List<Entry> {
     events.push(Entry { day: first.start, text, subject: :vacation })
   }
 
-  deserted = absences(known.rains)
+  deserted = absences(known.days_when(day => not day.rains.is_empty() or not day.calls.is_empty()))
   if deserted.first_where(absence => absence.left(:confetti, known)) is some(feast) {
     nails = if marked(known, :painted).first() is some(each) {
       " On their return {known.pair(each.rain.legs.look)} had the remains of red on every toe."
