@@ -150,3 +150,7 @@ const bathroom_3: [u8] = embed "golden/bathroom-3.txt"
 test "a seed gives the book that it always gave" {
   expect compose(3).lines() == bathroom_3.utf8_lossy().lines()
 }
+
+test "two years that each lose a magnet don't share a name" {
+  expect compose(442).count("called the Year of the Drain") == 1
+}
