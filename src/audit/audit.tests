@@ -6,6 +6,7 @@ import ./people
 import ./reckonings
 import ./record { Audit }
 import ./things
+import ./titles
 
 fn check_book(seed: u64) {
   audit = Audit.new(seed)
@@ -16,6 +17,7 @@ fn check_book(seed: u64) {
   embraces.check_silence(audit)
   people.check_people(audit)
   things.check_things(audit)
+  titles.check_titles(audit)
   hindsight.check_hindsight(audit)
   notes.check_notes(audit)
 }

@@ -13,3 +13,13 @@ test "an age lasts at least two years, unless the Alliance comes" {
   expect ages(events)[..5]
     == ["The Age of Innocence", none, "The Age of Jewels", "The Alliance", none]
 }
+
+type Year = Int where 1 <= it <= calendar.years
+
+test "however often a thing happens, it names one year at most" (years: List<Year>) {
+  subject = year_names[each(0..year_names.size)].0
+  events = years.map(year => in_year(year, subject))
+  named =
+    List.filled_by(calendar.years, at => year_name(events, at + 1)).count(name => name is not none)
+  expect named == min(years.size, 1)
+}
