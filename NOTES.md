@@ -30,6 +30,7 @@
   bathroom while it's away.
 - Every household has a partner who begins with weekends, a leg in a bag and a child. A roommate, an
   earlier suitor, a wedding, a pet, a marathon and a new showerhead depend on the seed.
+- A year is named for the most memorable thing that first happened in it, so no name is used twice.
 - Shampoo bottles are numbered by color, through the whole decade, from the first that the curtain
   saw on its hem.
 - The child's grabs aren't counted among a year's embraces.

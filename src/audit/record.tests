@@ -14,7 +14,12 @@ pub data Printed { day: Int, subject: Subject?, text: Text, note: Text? }
 
 pub data Dated { day: Int, bathing: Bathing }
 
-pub data Audit { decade: Decade, showers: List<Dated>, chapters: List<Chapter>, printed: List<Printed> }
+pub data Audit {
+  decade: Decade,
+  showers: List<Dated>,
+  chapters: List<Chapter>,
+  printed: List<Printed>,
+}
 
 pub fn date_of(day: Int) -> time.Date {
   time.Date { year: 2014, month: 3, day: 1 }.plus_days(day) else panic("it's near the decade")

@@ -39,11 +39,11 @@ const age_names: List<(Subject, Text)> = [
 
 const shortest_age = 2
 
+// A thing that happens twice only names the year in which it first did.
 fn chief_event(names: [(Subject, Text)], events: [Entry], year: Int) -> Text? {
   for (subject, name) in names {
-    if events.any(event => event.subject == subject and calendar.year(event.day) == year) {
-      return name
-    }
+    first = events.filter(event => event.subject == subject).min_by(event => event.day)?.day
+    if first is some(day) and calendar.year(day) == year { return name }
   }
 
   none
