@@ -238,3 +238,7 @@ test "a window that stands open for the paint isn't shut for the child, or opene
   expect painting.any(each => (each.note else "").contains("stood open throughout"))
   expect not painting.any(each => (each.note else "").contains(phrase))
 }
+
+test "a silence with a gale in it isn't put down to calm weather" {
+  expect Audit.new(5993).only_one_saying("began the Long Silence").note != "Calm weather."
+}
