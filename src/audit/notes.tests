@@ -88,7 +88,11 @@ fn check_silence_note(note: Str, showers: [Dated]) {
     not is_spared(bare)
   })
 
-  expect numerals(note) == if exposed == 0 { [] } else { [exposed, showers.size] }
+  // If it wasn't the precautions, the note has to say how little wind got in.
+  aired = showers.map(each => each.bathing.shower.conditions).filter(each => each.window_cm > 0)
+  winds: List<Int> = aired.map(each => Int(each.wind_kph)).sorted()
+  expect numerals(note)
+    == if exposed == 0 { copy winds.last_items(1) } else { [exposed, showers.size] }
   expect note.contains("precautions were working") == (exposed > 0)
 }
 
@@ -241,4 +245,18 @@ test "a window that stands open for the paint isn't shut for the child, or opene
 
 test "a silence with a gale in it isn't put down to calm weather" {
   expect Audit.new(5993).only_one_saying("began the Long Silence").note != "Calm weather."
+}
+
+test "the editor tells the truth about any quiet spell" {
+  audit = Audit.new(each(u64(1), 2))
+  var first = 0
+  for day, today in audit.decade.days[..1000] {
+    if today.bathings.all(bathing => bathing.outcome.embraces.is_empty()) { continue }
+    var editor = Editor.new(audit.decade)
+    check_silence_note(
+      editor.note(1, first, :silence(day - first)),
+      audit.showers_between(first, day),
+    )
+    first = day + 1
+  }
 }
