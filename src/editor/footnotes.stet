@@ -95,10 +95,17 @@ fn Editor.embrace(edit self, number: Int, day: Int, place: Int) -> Text {
   }
 }
 
+// There may have been a gale outside, on a day when the window was shut.
+fn calm(showers: [Bathing]) -> Text {
+  aired = showers.map(bathing => bathing.shower.conditions).filter(air => air.window_cm > 0)
+  wind = aired.map(air => air.wind_kph).max() else return "The window stayed shut."
+  "The window was never open in a wind of more than {wind} km/h."
+}
+
 fn Editor.silence(self, day: Int, days: Int) -> Text {
   showers = @bathings(day, day + days)
   undefended = showers.count(bathing => bathing.shower.undefended().has_contact())
-  if undefended == 0 { return "Calm weather." }
+  if undefended == 0 { return calm(showers) }
   "The precautions were working. Without them there would have been contact in {undefended} of "
     + "these {showers.size} showers."
 }
