@@ -85,3 +85,7 @@ test "in bathrooms where a light bottle or a late seal once changed nothing, the
 }
 
 test "the duck doesn't turn up while the family is away" { check_people(simulate_decade(40)) }
+
+test "in bathrooms where standing back once spared nobody, it works" {
+  check_remedies(simulate_decade(each(u64(4137), 7262, 7311, 11835)))
+}
