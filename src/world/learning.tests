@@ -1,3 +1,7 @@
+import ./bathroom
+import ./defenses { Defenses }
+import ./shower { Shower }
+
 const shout = Embrace { side: :left, seconds: 20, reply: :shouted }
 
 fn fresh(seed: u64) -> Lessons {
@@ -44,4 +48,26 @@ test "whoever has an idea is keen on it" {
   }
 
   expect times_bothered(lessons, :tenant, lessons.ideas[0]) > 85
+}
+
+fn contacts_despite(remedies: [Remedy], showers: [Shower]) -> Int {
+  held = Defenses {
+    stands_back: remedies.has(:standing_back),
+    is_sealed: remedies.has(:wet_seal),
+    bottle_grams: if remedies.has(:bottle) { 200 } else { 0 },
+    magnets: if remedies.has(:magnets) { 3 } else { 0 },
+    is_pinned: remedies.has(:clothespin),
+  }
+
+  showers.count(taken => Shower { ..taken, defenses: held }.has_contact())
+}
+
+// A margin this wide is what keeps the few hundred showers of a footnote from showing no change.
+test "in any order of learning, each idea spares a fifth of the showers that the earlier ones don't" {
+  set_time_limit(120s)
+  showers = bathroom.simulate_decade(1).days.flat_map(day => day.bathings.map(each => each.shower))
+  for ideas in Set.of(List.filled_by(200, seed => fresh(u64(seed)).ideas)) {
+    contacts = List.filled_by(ideas.size + 1, known => contacts_despite(ideas[..known], showers))
+    for known in 0..ideas.size { expect contacts[known + 1] * 5 <= contacts[known] * 4 }
+  }
 }
