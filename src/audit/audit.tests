@@ -30,7 +30,7 @@ test "any bathroom's book says what happened" (seed: u64) {
 test "one who showers on a day that the other skips isn't said to be away" { check_book(272) }
 
 test "the mother comes back on the day that she does, even if that shower isn't short" {
-  check_book(210)
+  check_book(309)
 }
 
 test "a vacation isn't lost in a honeymoon that once began on the day it ended" {

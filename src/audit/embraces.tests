@@ -138,7 +138,7 @@ pub fn check_silence(audit: Audit) {
 }
 
 test "a leg that has never been embraced doesn't take the curtain back" {
-  expect not Audit.new(13).only_one_saying("Long Silence was ended").text.contains("took us back")
+  expect Audit.new(69).only_one_saying("Long Silence was ended").text.contains("came to us")
 }
 
 // These are the paragraphs that tell of a shower during an upheaval.

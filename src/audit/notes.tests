@@ -236,7 +236,7 @@ test "a long embrace isn't called inevitable because a brief one was" {
 }
 
 test "a window that stands open for the paint isn't shut for the child, or opened for the steam" {
-  (seed, phrase) = each((u64(75), "window was shut"), (14, "opened the window"))
+  (seed, phrase) = each((u64(75), "window was shut"), (23, "opened the window"))
   audit = Audit.new(seed)
   painting = audit.printed.filter(each => audit.decade.home.diary.on(each.day) == :painting)
   expect painting.any(each => (each.note else "").contains("stood open throughout"))

@@ -25,12 +25,12 @@ pub type Lessons {
 }
 
 pub fn Lessons.new(edit rng: random.Rng) -> Lessons {
-  // Standing back comes early, since it's no help against the gales that get past the others.
+  // Standing back comes first, since it's no help against the gales that get past the others.
   ideas: List<Remedy> = match rng.below(4) {
     0 => [:standing_back, :bottle, :magnets, :clothespin, :wet_seal]
     1 => [:standing_back, :bottle, :clothespin, :magnets, :wet_seal]
     2 => [:standing_back, :wet_seal, :bottle, :magnets, :clothespin]
-    else => [:bottle, :standing_back, :clothespin, :magnets, :wet_seal]
+    else => [:standing_back, :clothespin, :bottle, :magnets, :wet_seal]
   }
 
   Lessons { ideas, diligence: Role.all.map(_ => 0) }
