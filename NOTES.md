@@ -6,6 +6,15 @@
 - The brief leaves the reader to work out what the historian misses, and has footnotes give actual
   causes. So a footnote names objects, weather and plumbing, and never says outright that somebody
   fell in love, broke a leg or had a baby.
+- Should the marathon keep clear of the whole pregnancy? Only its last 100 days are kept free, so in
+  about 1 book in 35 the mother trains while pregnant, or within two months of the birth (seeds 19
+  and 14). The brief doesn't rule it out, and moving it would change many books.
+- May a footnote invent? Causes and their figures come from the record, but the prices, the moth,
+  the dandruff and the baby's weight are the same in every book. The alternative is to simulate
+  them, or leave them out.
+- May the curtain hear and smell, and add details that aren't simulated, such as two towels or "a
+  thin cry from beyond the Tiles"? It does, on the reading that it could have witnessed them. A
+  stricter reading of "only from the knee down" would cut them.
 
 ## Rules that must always hold
 1. Every embrace comes from the air and the water: the hem was pushed as far as a bare leg, and was
@@ -21,6 +30,7 @@
 
 ## Other rules
 - The decade runs from March 1, 2014 to February 29, 2024, and a year runs from spring to winter.
+- Every household thinks of standing back first. The order of the other four depends on the seed.
 - A footnote is printed under its paragraph. One that would repeat an earlier note refers to it.
 - The suspects for an embrace are tried in this order: the window, the door, standing on one leg, a
   new showerhead, hot water, warm air. The first whose absence would have prevented it is blamed.
@@ -34,5 +44,4 @@
 - Shampoo bottles are numbered by color, through the whole decade, from the first that the curtain
   saw on its hem.
 - The child's grabs aren't counted among a year's embraces.
-- The curtain writes at the end of the decade, so an early entry may mention what it saw later. It
-  can hear and smell, and its wording adds small details that aren't simulated, such as two towels.
+- The curtain writes at the end of the decade, so an early entry may mention what it saw later.
