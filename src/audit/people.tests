@@ -183,3 +183,13 @@ test "the lodger's last shower and the confetti are told in the season that they
 test "all the legs aren't away on a day when four of them come in" {
   expect Audit.new(141).about(:confetti)[0].text.contains("together for sixteen days")
 }
+
+// In each of these, the training once fell in the pregnancy or just after the birth.
+test "the hundred days of training are still told, and are clear of the birth" {
+  audit = Audit.new(each(u64(254), 248, 14, 244, 435))
+  birth = audit.decade.home.birth
+  [training] = audit.spans(:training) else panic("this household trains once")
+  expect training.end - training.start == 100
+  expect training.end <= birth - 280 or training.start > birth + 180
+  expect training.has(audit.only_one_saying("something was pursuing them").day)
+}
