@@ -129,6 +129,10 @@ fn check_birth(audit: Audit) {
 
   first_back = audit.showers_of(home.mother).first_where(each => each.day >= home.birth)
   expect (audit.told_on(:short_rains, first_back?.day) else "").contains(audit.pair(home.mother))
+
+  // The mud is all that a reader sees of the training, whoever it's on.
+  around_birth = audit.showers_between(home.birth - 280, home.birth + 181)
+  expect not around_birth.any(each => each.bathing.legs.marks.has(:muddy))
 }
 
 fn check_callers(audit: Audit) {

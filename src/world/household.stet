@@ -93,6 +93,9 @@ fn book_minor_upheavals(edit plans: Diary, moving_day: Int, edit rng: random.Rng
 }
 
 pub fn Household.new(edit rng: random.Rng) -> Household {
+  // Nobody trains for a marathon from 280 days before the birth until 180 days after it.
+  claim every day in result.birth - 280..=result.birth + 180 { result.diary.on(day) != :training }
+
   var plans = Diary.new(), suitor_weekends: Span? = none
   if rng.below(3) > 0 {
     start = saturday(500, 690, edit rng)

@@ -37,3 +37,17 @@ test "the roommate, the suitor, the partner and the child come in that order" (s
   expect home.partner_weekends.end < home.birth - 280
   expect home.birth < home.first_steps < calendar.days - 365
 }
+
+// Of these households, 213 mean to run a marathon, and each decade has room for it.
+test "a marathon is never crowded out, and takes a hundred days of training" {
+  var runners = 0
+  for seed in 0..300 {
+    home = drawn(u64(seed))
+    training = days_where(day => home.diary.on(day) == :training)
+    if training.is_empty() { continue }
+    expect training.size == 100 and training[99] - training[0] == 99
+    runners += 1
+  }
+
+  expect runners == 213
+}
