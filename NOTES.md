@@ -6,9 +6,6 @@
 - The brief leaves the reader to work out what the historian misses, and has footnotes give actual
   causes. So a footnote names objects, weather and plumbing, and never says outright that somebody
   fell in love, broke a leg or had a baby.
-- Should the marathon keep clear of the whole pregnancy? Only its last 100 days are kept free, so in
-  about 1 book in 35 the mother trains while pregnant, or within two months of the birth (seeds 19
-  and 14). The brief doesn't rule it out, and moving it would change many books.
 - May a footnote invent? Causes and their figures come from the record, but the prices, the moth,
   the dandruff and the baby's weight are the same in every book. The alternative is to simulate
   them, or leave them out.
@@ -27,6 +24,8 @@
 6. A footnote tells the truth. When it blames the window, the same shower with the window shut has
    no embrace.
 7. The same seed always gives the same book.
+8. Nobody trains for a marathon from 280 days before the birth until 180 days after it, whoever the
+   runner is.
 
 ## Other rules
 - The decade runs from March 1, 2014 to February 29, 2024, and a year runs from spring to winter.
@@ -40,6 +39,7 @@
   bathroom while it's away.
 - Every household has a partner who begins with weekends, a leg in a bag and a child. A roommate, an
   earlier suitor, a wedding, a pet, a marathon and a new showerhead depend on the seed.
+- The training for a marathon takes a hundred days, and is only left out if the decade has no room.
 - A year is named for the most memorable thing that first happened in it, so no name is used twice.
 - Shampoo bottles are numbered by color, through the whole decade, from the first that the curtain
   saw on its hem.

@@ -42,18 +42,30 @@ fn Diary.has_room(self, upheaval: Upheaval, span: Span) -> Bool {
   })
 }
 
-// Books the upheaval to start on a free day in `starts`. Returns none if there's no room for it.
+// Books the upheaval to start on a free day in `starts`, with none of its days in `clear_of`.
+// Returns none if there's no room for it.
 pub fn Diary.book(
   edit self,
   upheaval: Upheaval,
   starts: Span,
   days: Int,
   edit rng: random.Rng,
+  clear_of: Span? = none,
 ) -> Span? {
+  claim @episodes
+    == if result is some(span) {
+      old @episodes + [Episode { upheaval, span }]
+    } else {
+      old @episodes
+    }
+
+  claim if result is some(span) and clear_of is some(barred) { not span.overlaps(barred) }
+
   var choices = List<Span>()
   for start in starts.start..starts.end { choices.push(Span { start, end: start + days }) }
   rng.shuffle(edit choices)
   for span in choices {
+    if clear_of is some(barred) and span.overlaps(barred) { continue }
     if span.end <= calendar.days and @has_room(upheaval, span) {
       @episodes.push(Episode { upheaval, span })
       return span

@@ -36,6 +36,8 @@ pub data Household {
 }
 
 const days_in_plaster = 42
+const days_with_child = 280
+const days_to_recover = 180
 
 const surnames = [
   "Okafor", "Lindqvist", "Pruitt", "Nakamura", "Delgado", "Haddad", "Novak", "Whitlock", "Rao",
@@ -70,19 +72,37 @@ fn saturday(earliest: Int, latest: Int, edit rng: random.Rng) -> Int {
   rng.between(earliest, latest).round_up(7)
 }
 
+spec fn spares_the_birth(plans: Diary, birth: Int) -> Bool {
+  every episode in plans.episodes {
+    episode.upheaval is not :training
+      or episode.span.end <= birth - 280
+      or episode.span.start > birth + 180
+  }
+}
+
 // Books what the story can't do without. These come first, while the diary has room.
 fn book_on(edit plans: Diary, upheaval: Upheaval, start: Int, days: Int, edit rng: random.Rng) {
+  claim every episode in plans.episodes {
+    episode.upheaval == upheaval or (old plans).episodes.has(episode)
+  }
+
   _ = plans.book(upheaval, between(start, start + 1), days, edit rng)
     else panic("the story's fixed points are far apart")
 }
 
 // Books the upheavals that may or may not find room.
-fn book_minor_upheavals(edit plans: Diary, moving_day: Int, edit rng: random.Rng) {
+fn book_minor_upheavals(edit plans: Diary, moving_day: Int, birth: Int, edit rng: random.Rng) {
+  claim if spares_the_birth(old plans, birth) { spares_the_birth(plans, birth) }
+
   if rng.below(4) > 0 {
     _ = plans.book(:honeymoon, between(moving_day + 250, moving_day + 550), 16, edit rng)
   }
 
-  if rng.below(3) > 0 { _ = plans.book(:training, between(300, 3400), 100, edit rng) }
+  if rng.below(3) > 0 {
+    childbearing = between(birth - days_with_child, birth + 1 + days_to_recover)
+    _ = plans.book(:training, between(300, 3400), 100, edit rng, clear_of: childbearing)
+  }
+
   _ = plans.book(:broken_boiler, during(rng.between(1, 9), :winter), rng.between(5, 9), edit rng)
   _ = plans.book(:painting, during(rng.between(2, 9), :autumn), rng.between(9, 14), edit rng)
   for year in 1..=calendar.years {
@@ -123,7 +143,7 @@ pub fn Household.new(edit rng: random.Rng) -> Household {
     span: plaster,
   }
 
-  book_minor_upheavals(edit plans, moving_day, edit rng)
+  book_minor_upheavals(edit plans, moving_day, birth, edit rng)
   mother: Role = if rng.below(2) == 0 { :tenant } else { :partner }
   pet = Pet {
     look: if rng.below(2) == 0 { :four_soft } else { :four_clicking },
