@@ -166,3 +166,22 @@ test "an embrace fits its circumstances, however it's worded" {
   decade = bathroom.simulate_decade(each(u64(73), 1905))
   for wording in 0..30 { check_embraces(Audit.worded(decade, u64(wording))) }
 }
+
+test "an embrace that ends the Silence and is memorable besides has one paragraph" {
+  (seed, reason) = each(
+    (u64(69), "made its submission"),
+    (80, "made its submission"),
+    (106, "made its submission"),
+    (856, "overthrew the tower"),
+  )
+  audit = Audit.new(seed)
+  ending = audit.only_one_saying("Long Silence was ended")
+  expect audit.only_one_saying(reason) == ending and ending.note is not none
+}
+
+test "two embraces on one day are both told" {
+  audit = Audit.new(506)
+  (breach, submission) =
+    (audit.only_one_saying("overthrew the tower"), audit.only_one_saying("made its submission"))
+  expect breach.day == submission.day and breach.text != submission.text
+}
