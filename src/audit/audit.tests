@@ -36,3 +36,8 @@ test "the mother comes back on the day that she does, even if that shower isn't 
 test "a vacation isn't lost in a honeymoon that once began on the day it ended" {
   check_book(1675037246440)
 }
+
+// Only about 1 book in 40 has one, so the generated seeds may not.
+test "a book with an embrace that's memorable twice over says what happened" {
+  check_book(each(u64(69), 856))
+}

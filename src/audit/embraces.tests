@@ -61,19 +61,49 @@ fn check_greatest(audit: Audit, text: Str, shower: Dated) {
   }
 }
 
-fn check_embrace(audit: Audit, text: Str, shower: Dated) {
+// The showers whose first embrace is memorable, each with the words that give the reason.
+fn reasons(audit: Audit) -> List<(Text, Dated?)> {
+  embraced = audit.showers.filter(each => has_contact(each))
+  silence_began = audit.only_one_saying("began the Long Silence").day
+  breach = embraced.first_where(each => {
+    each.bathing.outcome.has_bottle_fallen and each.bathing.shower.defenses.bottle_grams > 300
+  })
+
+  [
+    ("for the first time", embraced.first()),
+    ("overthrew the tower", breach),
+    ("made its submission", embraced.first_where(each => each.bathing.role == :partner)),
+    ("Long Silence was ended", embraced.first_where(each => each.day >= silence_began)),
+  ]
+}
+
+// `given` has the reasons that this embrace is memorable for.
+fn check_memorable(audit: Audit, text: Str, shower: Dated, given: [Text]) {
+  embrace = shower.bathing.outcome.embraces[0]
+  check_leg(audit, text, shower, embrace)
+
+  // The account of the tower's fall doesn't say what the leg did.
+  if given.has("made its submission") or not given.has("overthrew the tower") {
+    check_reply(text, embrace)
+  }
+
+  if given.has("for the first time") {
+    expect figure_of(text, "drip") == embrace.seconds
+    expect text.contains("on the {words.ordinal(shower.day + 1)} day")
+  }
+}
+
+fn check_embrace(audit: Audit, text: Str, shower: Dated, given: [Text]) {
   (role, embraces) = (shower.bathing.role, shower.bathing.outcome.embraces)
   expect embraces.size > 0
   check_circumstances(audit, text, shower)
-  if text.contains("Great Congress") {
+  if not given.is_empty() {
+    check_memorable(audit, text, shower, given)
+  } else if text.contains("Great Congress") {
     expect figure_after(text, "{audit.pair(role)} sought us") == embraces.size and embraces.size > 2
   } else if text.contains("We feared a war") {
     expect legs_named(text) == embraces.map(embrace => audit.leg(role, embrace.side))
     expect embraces[0].side != embraces[1].side
-  } else if text.contains("overthrew the tower") {
-    expect shower.bathing.shower.defenses.bottle_grams > 0
-    expect shower.bathing.outcome.has_bottle_fallen
-    check_leg(audit, text, shower, embraces[0])
   } else if text.contains("fell scalding") {
     expect shower.bathing.shower.conditions.water > 40
     expect figure_of(text, "drip") == embraces[0].seconds and embraces.size == 1
@@ -82,33 +112,27 @@ fn check_embrace(audit: Audit, text: Str, shower: Dated) {
     expect figure_of(text, "drip") == embraces[0].seconds and embraces.size == 1
     check_leg(audit, text, shower, embraces[0])
     check_reply(text, embraces[0])
-  } else if text.contains("for the first time") {
-    expect audit.showers.first_where(each => has_contact(each)) == shower
-    expect figure_of(text, "drip") == embraces[0].seconds
-    expect text.contains("on the {words.ordinal(shower.day + 1)} day")
-    check_leg(audit, text, shower, embraces[0])
-    check_reply(text, embraces[0])
-  } else if text.contains("made its submission") {
-    expect audit.showers.first_where(each => each.bathing.role == :partner and has_contact(each))
-      == shower
-    check_leg(audit, text, shower, embraces[0])
-    check_reply(text, embraces[0])
-  } else if text.contains("Long Silence was ended") {
-    expect audit.showers_between(shower.day, shower.day + 1).first_where(each => has_contact(each))
-      == shower
-    check_leg(audit, text, shower, embraces[0])
-    check_reply(text, embraces[0])
   } else {
     check_greatest(audit, text, shower)
   }
 }
 
 pub fn check_embraces(audit: Audit) {
-  _ = audit.only_one_saying("for the first time")
+  memorable = reasons(audit)
+  for (phrase, shower) in memorable {
+    expect audit.saying(phrase).size == if shower is none { 0 } else { 1 }
+  }
+
+  // An embrace has one paragraph, which gives all of its reasons and no other's.
+  var told = List<Dated>()
   for each in audit.printed {
     some(:embrace(place)) = each.subject else continue
     shower = Dated { day: each.day, bathing: audit.decade.days[each.day].bathings[place] }
-    check_embrace(audit, each.text, shower)
+    expect not told.has(shower)
+    told.push(shower)
+    given = memorable.filter(((_, whose)) => whose == shower).map(((phrase, _)) => copy phrase)
+    expect memorable.all(((phrase, _)) => each.text.contains(phrase) == given.has(phrase))
+    check_embrace(audit, each.text, shower, given)
   }
 
   // A year's longest embrace is only passed over if its day has some other entry.

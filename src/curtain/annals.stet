@@ -105,6 +105,11 @@ fn conclusion(known: Memory) -> Chapter {
 
 // All that's worth telling, in the order in which it happened.
 fn gather(known: Memory, edit pen: Quill) -> List<Entry> {
+  // No Rain's embrace has two entries.
+  claim every day: Int, place: Int {
+    result.count(event => event.day == day and event.subject == :embrace(place)) <= 1
+  }
+
   var events = gifts.chronicle(known, edit pen)
   events += peoples.chronicle(known)
   events += fortunes.chronicle(known)

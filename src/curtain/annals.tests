@@ -1,0 +1,54 @@
+import ./sights { Bottle, Embrace, Legs, Rain }
+
+const great_day = 70
+
+// What happens in one of the great day's two Rains.
+type Happening = nothing | embrace | breach
+
+fn rain(look: sights.Look, happening: Happening = :nothing) -> Rain {
+  kick = Embrace { side: :left, seconds: 8, reply: :kicked }
+  Rain {
+    legs: Legs { look },
+    bottle: Bottle { color: :red, grams: 400 },
+    has_bottle_fallen: happening is :breach,
+    embraces: if happening is :nothing { [] } else { [kick] },
+  }
+}
+
+// The entries of the day on which weekend legs first come, and take the Rain after the Elder Legs.
+// Those were embraced on the `earlier` days.
+fn great_entries(earlier: [Int], elder: Happening, newcomer: Happening) -> List<Entry> {
+  var days = List.filled_by(200, day => {
+    var rains: List<Rain> = [rain(:long, if earlier.has(day) { :embrace } else { :nothing })]
+    if day >= 100 or (day > great_day and calendar.is_weekend(day)) { rains.push(rain(:furred)) }
+    Sighting { rains }
+  })
+
+  days[great_day].rains = [rain(:long, elder), rain(:furred, newcomer)]
+  var pen = Quill.new(1)
+  gather(Memory.new(days), edit pen).filter(event => event.day == great_day)
+}
+
+// Some of these meetings of reasons are too rare for the audit's books to have them.
+test "whatever an embrace is memorable for, it has one entry, which gives every reason" {
+  earlier = each(List<Int>(), [3], [3, great_day - 1])
+  happenings = [each(Happening.all), each(Happening.all)]
+  events = great_entries(earlier, happenings[0], happenings[1])
+  opening = happenings.find_where(happening => happening is not :nothing)
+  reasons: List<(Text, Int?)> = [
+    ("for the first time", if earlier.is_empty() { opening } else { none }),
+    ("overthrew the tower", happenings.find(:breach)),
+    ("made its submission", if happenings[1] is :nothing { none } else { 1 }),
+    ("Long Silence was ended", if earlier == [3] { opening } else { none }),
+  ]
+  for (phrase, whose) in reasons {
+    giving = events.filter(event => event.text.contains(phrase))
+    place = whose else {
+      expect giving.is_empty()
+      continue
+    }
+
+    expect giving.size == 1 and events.filter(event => event.subject == :embrace(place)) == giving
+    expect giving[0].text.count("kicked") <= 1
+  }
+}
