@@ -26,6 +26,8 @@
 7. The same seed always gives the same book.
 8. Nobody trains for a marathon from 280 days before the birth until 180 days after it, whoever the
    runner is.
+9. No book tells of one embrace as if it were two. An embrace that's memorable for several reasons
+   has one paragraph, which gives them all, and one footnote.
 
 ## Other rules
 - The decade runs from March 1, 2014 to February 29, 2024, and a year runs from spring to winter.
@@ -40,6 +42,9 @@
 - Every household has a partner who begins with weekends, a leg in a bag and a child. A roommate, an
   earlier suitor, a wedding, a pet, a marathon and a new showerhead depend on the seed.
 - The training for a marathon takes a hundred days, and is only left out if the decade has no room.
+- An embrace is memorable if it's the first of all, the first to overthrow a tower of over 300 g,
+  the partner's first, or the end of the Long Silence. A year's longest and the other curiosities
+  are only told on a day that has no other entry. Two memorable embraces on one day are both told.
 - A year is named for the most memorable thing that first happened in it, so no name is used twice.
 - Shampoo bottles are numbered by color, through the whole decade, from the first that the curtain
   saw on its hem.

@@ -162,7 +162,7 @@ pub fn check_silence(audit: Audit) {
 }
 
 test "a leg that has never been embraced doesn't take the curtain back" {
-  expect Audit.new(69).only_one_saying("Long Silence was ended").text.contains("came to us")
+  expect Audit.new(507).only_one_saying("Long Silence was ended").text.contains("came to us")
 }
 
 // These are the paragraphs that tell of a shower during an upheaval.

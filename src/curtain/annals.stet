@@ -103,6 +103,29 @@ fn conclusion(known: Memory) -> Chapter {
   }
 }
 
+// An embrace that's memorable for several reasons gets one entry, which gives them all. That goes
+// where the last of them would have, since a leg has to arrive before it can submit.
+fn told_once(events: [Entry]) -> List<Entry> {
+  claim every day: Int, place: Int {
+    result.count(event => event.day == day and event.subject == :embrace(place)) <= 1
+  }
+
+  var told = List<Entry>()
+  for event in events {
+    var entry = copy event
+    if event.subject is some(:embrace(_))
+        and told.find_where(each => each.day == event.day and each.subject == event.subject)
+          is some(at) {
+      reason = event.further_reason else panic("other embraces are only told on days that are free")
+      entry.text = "{told.remove(at).text} {reason}"
+    }
+
+    told.push(entry)
+  }
+
+  told
+}
+
 // All that's worth telling, in the order in which it happened.
 fn gather(known: Memory, edit pen: Quill) -> List<Entry> {
   // No Rain's embrace has two entries.
@@ -116,7 +139,7 @@ fn gather(known: Memory, edit pen: Quill) -> List<Entry> {
   events += alliance.chronicle(known)
   events += realm.chronicle(known, edit pen)
   events += embassies.chronicle(known, events, edit pen)
-  events.sorted_by(event => event.day)
+  told_once(events).sorted_by(event => event.day)
 }
 
 // Puts a date in front of each of a year's entries.

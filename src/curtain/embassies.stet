@@ -12,8 +12,8 @@ pub fn longest(rain: sights.Rain) -> Embrace {
   rain.embraces.max_by(embrace => embrace.seconds) else panic("this Rain had an embrace")
 }
 
-pub fn told(each: Recalled, take text: Text) -> Entry {
-  Entry { day: each.day, text, subject: :embrace(each.place) }
+pub fn told(each: Recalled, take text: Text, take further_reason: Text? = none) -> Entry {
+  Entry { day: each.day, text, subject: :embrace(each.place), further_reason }
 }
 
 pub table response(reply: Reply) -> Str {
@@ -29,7 +29,9 @@ fn the_first(known: Memory, each: Recalled) -> Entry {
     + "our hanging, and held us for {count(embrace.seconds, "drip")}, and "
     + "{response(embrace.reply)}. We had done nothing to invite it. From this we date all our "
     + "foreign relations."
-  told(each, text)
+  further_reason = "It was then that a leg drew us to itself for the first time, and from this we "
+    + "date all our foreign relations."
+  told(each, text, further_reason)
 }
 
 fn has_sought_before(known: Memory, each: Recalled, side: sights.Side) -> Bool {
@@ -141,7 +143,12 @@ fn the_silence(known: Memory, all_embraced: [Recalled]) -> List<Entry> {
   took = if has_sought_before(known, next, embrace.side) { "took us back" } else { "came to us" }
   end = "the Long Silence was ended by {known.leg(next.rain.legs.look, embrace.side)}, which "
     + "{took} without explanation, and {response(embrace.reply)}. We asked for none."
-  [Entry { day: last.day + 1, text: silence, subject: :silence(days) }, told(next, end)]
+  further_reason = "By this embrace the Long Silence was ended. We were given no explanation, and "
+    + "asked for none."
+  [
+    Entry { day: last.day + 1, text: silence, subject: :silence(days) },
+    told(next, end, further_reason),
+  ]
 }
 
 // `others` are the other events of the decade, whose days are left to them.

@@ -40,4 +40,12 @@ pub type Subject =
 
 // `text` follows a date, as in "In the third winter ...", so it begins in lower case. The
 // curtain's remark on the subject comes after it, and then the `aftermath`.
-pub data Entry { day: Int, text: Text, subject: Subject? = none, aftermath: Text? = none }
+pub data Entry {
+  day: Int,
+  text: Text,
+  subject: Subject? = none,
+  aftermath: Text? = none,
+
+  // What's said in place of `text`, if this embrace has just been told for another reason.
+  further_reason: Text? = none,
+}

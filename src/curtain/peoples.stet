@@ -35,7 +35,9 @@ fn first_embrace(known: Memory, look: Look, stay: [Recalled]) -> Entry? {
   embrace = each.rain.embraces[0]
   text = "{known.leg(look, embrace.side)} made its submission, and {response(embrace.reply)}. It "
     + "came straight to us, with the frankness of one that has not been told our customs."
-  embassies.told(each, text)
+  further_reason = "In the same embrace that leg made its submission, and "
+    + "{response(embrace.reply)}, with the frankness of one that has not been told our customs."
+  embassies.told(each, text, further_reason)
 }
 
 // Legs that come on the same two days in every seven, and either stop coming or come to stay.
