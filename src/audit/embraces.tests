@@ -209,3 +209,11 @@ test "two embraces on one day are both told" {
     (audit.only_one_saying("overthrew the tower"), audit.only_one_saying("made its submission"))
   expect breach.day == submission.day and breach.text != submission.text
 }
+
+test "a newcomer who submits later on the day that the Silence ends is told of after its end" {
+  audit = Audit.new(each(u64(242), 399))
+  ending = audit.only_one_saying("Long Silence was ended")
+  submission = audit.only_one_saying("made its submission")
+  expect ending.day == submission.day and ending.subject != submission.subject
+  expect audit.printed.filter(each => each == ending or each == submission) == [ending, submission]
+}
