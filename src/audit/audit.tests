@@ -37,7 +37,7 @@ test "a vacation isn't lost in a honeymoon that once began on the day it ended" 
   check_book(1675037246440)
 }
 
-// Only about 1 book in 40 has one, so the generated seeds may not.
-test "a book with an embrace that's memorable twice over says what happened" {
-  check_book(each(u64(69), 856))
+// Only about 1 book in 40 has such a day, so the generated seeds may not.
+test "a book with a day that's memorable twice over says what happened" {
+  check_book(each(u64(69), 856, 242))
 }

@@ -154,6 +154,11 @@ pub fn check_silence(audit: Audit) {
   expect figure_of(began.text, "Rain") == showers.size
   expect not showers.any(each => has_contact(each))
 
+  // A reader goes by the page, where nothing between these two paragraphs may be an embrace.
+  (some(start), some(end)) =
+    (audit.printed.find(began), audit.printed.find(ended)) else panic("both were printed")
+  expect not audit.printed[start..end].any(each => each.subject is some(:embrace(_)))
+
   first_grab = audit.days_of_call(:very_small, :grabbed)[0]
   days =
     audit.showers_between(0, first_grab).filter(each => has_contact(each)).map(each => each.day)

@@ -52,3 +52,14 @@ test "whatever an embrace is memorable for, it has one entry, which gives every 
     expect giving[0].text.count("kicked") <= 1
   }
 }
+
+test "a day's embraces are told in the order in which they happened, and after their legs arrive" {
+  earlier = each(List<Int>(), [3], [3, great_day - 1])
+  events = great_entries(earlier, each(Happening.all), each(Happening.all))
+  subjects = events.filter_map(event => event.subject)
+  orders: List<List<Subject>> = [[:embrace(0), :embrace(1)], [:guest(:furred), :embrace(1)]]
+  for order in orders {
+    expect subjects.filter(subject => order.has(subject))
+      == order.filter(subject => subjects.has(subject))
+  }
+}
