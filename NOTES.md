@@ -28,6 +28,7 @@
    runner is.
 9. No book tells of one embrace as if it were two. An embrace that's memorable for several reasons
    has one paragraph, which gives them all, and one footnote.
+10. No book tells of an embrace during the Long Silence.
 
 ## Other rules
 - The decade runs from March 1, 2014 to February 29, 2024, and a year runs from spring to winter.
@@ -44,7 +45,8 @@
 - The training for a marathon takes a hundred days, and is only left out if the decade has no room.
 - An embrace is memorable if it's the first of all, the first to overthrow a tower of over 300 g,
   the partner's first, or the end of the Long Silence. A year's longest and the other curiosities
-  are only told on a day that has no other entry. Two memorable embraces on one day are both told.
+  are only told on a day that has no other entry. Two memorable embraces on one day are both told,
+  in the order in which they happened.
 - A year is named for the most memorable thing that first happened in it, so no name is used twice.
 - Shampoo bottles are numbered by color, through the whole decade, from the first that the curtain
   saw on its hem.

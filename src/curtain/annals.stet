@@ -103,6 +103,17 @@ fn conclusion(known: Memory) -> Chapter {
   }
 }
 
+fn is_same_embrace(one: Entry, other: Entry) -> Bool {
+  one.subject is some(:embrace(_)) and one.day == other.day and one.subject == other.subject
+}
+
+// Whether both are embraces of one day, and this one was in a later Rain.
+fn is_later_embrace(one: Entry, other: Entry) -> Bool {
+  (some(:embrace(place)), some(:embrace(other_place))) =
+    (one.subject, other.subject) else return false
+  one.day == other.day and place > other_place
+}
+
 // An embrace that's memorable for several reasons gets one entry, which gives them all. That goes
 // where the last of them would have, since a leg has to arrive before it can submit.
 fn told_once(events: [Entry]) -> List<Entry> {
@@ -113,14 +124,13 @@ fn told_once(events: [Entry]) -> List<Entry> {
   var told = List<Entry>()
   for event in events {
     var entry = copy event
-    if event.subject is some(:embrace(_))
-        and told.find_where(each => each.day == event.day and each.subject == event.subject)
-          is some(at) {
+    if told.find_where(each => is_same_embrace(each, event)) is some(at) {
       reason = event.further_reason else panic("other embraces are only told on days that are free")
       entry.text = "{told.remove(at).text} {reason}"
     }
 
-    told.push(entry)
+    // A day's embraces are told in order, so none comes ahead of the one that ends the Silence.
+    told.insert(told.find_where(each => is_later_embrace(each, event)) else told.size, entry)
   }
 
   told
