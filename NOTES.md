@@ -1,17 +1,12 @@
 # Notes
 
 ## Open questions
-- The brief asks for a text chronicle, and its last line allows pictures and sound. The program
-  makes text only.
-- The brief leaves the reader to work out what the historian misses, and has footnotes give actual
-  causes. So a footnote names objects, weather and plumbing, and never says outright that somebody
-  fell in love, broke a leg or had a baby.
-- May a footnote invent? Causes and their figures come from the record, but the prices, the moth,
-  the dandruff and the baby's weight are the same in every book. The alternative is to simulate
-  them, or leave them out.
-- May the curtain hear and smell, and add details that aren't simulated, such as two towels or "a
-  thin cry from beyond the Tiles"? It does, on the reading that it could have witnessed them. A
-  stricter reading of "only from the knee down" would cut them.
+- May a tally that opens in the Long Silence count the embraces that came after it? In about 1 book
+  in 30 the bag or the spotted plague begins in the Silence and outlasts it, and its paragraph gives
+  the total, as in "came to us for comfort four times" (seeds 7 and 271). None of those embraces
+  fell in the Silence, so the books are left as they were. But a reader could take them to have.
+- Is being a year's longest a reason that a memorable embrace's paragraph has to give? It isn't
+  given, since that would change books that tell the embrace only once.
 
 ## Rules that must always hold
 1. Every embrace comes from the air and the water: the hem was pushed as far as a bare leg, and was
@@ -29,8 +24,14 @@
 9. No book tells of one embrace as if it were two. An embrace that's memorable for several reasons
    has one paragraph, which gives them all, and one footnote.
 10. No book tells of an embrace during the Long Silence.
+11. A footnote never says outright that somebody fell in love, broke a leg or had a baby.
+12. A footnote may invent prices and domestic asides, if they contradict nothing. The cause of an
+    embrace, and every date and figure about the showers, come from the record.
+13. The curtain may hear and smell what reaches it, and may add small details that aren't simulated,
+    if it could have witnessed them and they contradict nothing.
 
 ## Other rules
+- The chronicle is text. It needs no sound, and any pictures will be asked for separately.
 - The decade runs from March 1, 2014 to February 29, 2024, and a year runs from spring to winter.
 - Every household thinks of standing back first. The order of the other four depends on the seed.
 - A footnote is printed under its paragraph. One that would repeat an earlier note refers to it.
