@@ -107,7 +107,7 @@ fn is_same_embrace(one: Entry, other: Entry) -> Bool {
   one.subject is some(:embrace(_)) and one.day == other.day and one.subject == other.subject
 }
 
-// Whether both are embraces of one day, and this one was in a later Rain.
+// Whether both are embraces of one day, and `one` was in a later Rain.
 fn is_later_embrace(one: Entry, other: Entry) -> Bool {
   (some(:embrace(place)), some(:embrace(other_place))) =
     (one.subject, other.subject) else return false

@@ -126,6 +126,7 @@ fn Scene.play(self, planned: Defenses, jumpiness: Percent) -> Outcome {
   spec later = planned.without(:bottle).rig()
   var defenses = planned, embraces = List<Embrace>(), from = 0
   while from < @instants.size {
+    // The bottle stands until the first embrace, and is gone for all the rest.
     invariant if embraces.is_empty() {
       from == 0 and defenses == planned
     } else {
