@@ -1,12 +1,11 @@
 # Notes
 
 ## Open questions
-- May a tally that opens in the Long Silence count the embraces that came after it? In about 1 book
-  in 30 the bag or the spotted plague begins in the Silence and outlasts it, and its paragraph gives
-  the total, as in "came to us for comfort four times" (seeds 7 and 271). None of those embraces
-  fell in the Silence, so the books are left as they were. But a reader could take them to have.
-- Is being a year's longest a reason that a memorable embrace's paragraph has to give? It isn't
-  given, since that would change books that tell the embrace only once.
+- Is a gift's comparison ("of as many after, twelve") a tally that opens in the Long Silence? It's
+  taken to be one when the gift is told inside the Silence, as in about 1 book in 50 (seed 179). In
+  about 1 book in 8 the gift is told first, and the Silence begins "on the same day" (seed 5). Those
+  books are left as they were, and so is the reckoning of a year that opens in the Silence, which
+  is printed after its end.
 
 ## Rules that must always hold
 1. Every embrace comes from the air and the water: the hem was pushed as far as a bare leg, and was
@@ -18,20 +17,28 @@
 5. The curtain never jokes.
 6. A footnote tells the truth. When it blames the window, the same shower with the window shut has
    no embrace.
-7. The same seed always gives the same book.
+7. The same seed always gives the same book and the same pictures. Asking for pictures never changes
+   the book.
 8. Nobody trains for a marathon from 280 days before the birth until 180 days after it, whoever the
    runner is.
 9. No book tells of one embrace as if it were two. An embrace that's memorable for several reasons
    has one paragraph, which gives them all, and one footnote.
-10. No book tells of an embrace during the Long Silence.
+10. No book tells of an embrace during the Long Silence. A tally that opens in the Silence says that
+    its embraces came after it.
 11. A footnote never says outright that somebody fell in love, broke a leg or had a baby.
 12. A footnote may invent prices and domestic asides, if they contradict nothing. The cause of an
     embrace, and every date and figure about the showers, come from the record.
 13. The curtain may hear and smell what reaches it, and may add small details that aren't simulated,
     if it could have witnessed them and they contradict nothing.
+14. Every picture is true to the record. Nothing appears before it came or after it went, and the
+    figures agree with the footnotes.
+15. A plate shows nothing that the curtain couldn't have witnessed.
+16. In a picture, nothing is cut off and no words overlap.
+17. `--plates` replaces its eleven files, and touches nothing else. If they can't be saved, no book
+    is printed or saved.
 
 ## Other rules
-- The chronicle is text. It needs no sound, and any pictures will be asked for separately.
+- The chronicle needs no sound.
 - The decade runs from March 1, 2014 to February 29, 2024, and a year runs from spring to winter.
 - Every household thinks of standing back first. The order of the other four depends on the seed.
 - A footnote is printed under its paragraph. One that would repeat an earlier note refers to it.
@@ -47,9 +54,14 @@
 - An embrace is memorable if it's the first of all, the first to overthrow a tower of over 300 g,
   the partner's first, or the end of the Long Silence. A year's longest and the other curiosities
   are only told on a day that has no other entry. Two memorable embraces on one day are both told,
-  in the order in which they happened.
+  in the order in which they happened. A memorable embrace needn't be called its year's longest.
 - A year is named for the most memorable thing that first happened in it, so no name is used twice.
 - Shampoo bottles are numbered by color, through the whole decade, from the first that the curtain
   saw on its hem.
 - The child's grabs aren't counted among a year's embraces.
 - The curtain writes at the end of the decade, so an early entry may mention what it saw later.
+- A plate of a Rain shows the Hem as it was rigged for that Rain. So the tower and the Fortress are
+  missing if the bather didn't bother with them that day, and from the two plates that have no Rain.
+- Mildew is drawn once it covers a tenth of the Hem, which is when the curtain notices it.
+- The plates face the legs, so a left leg is on the reader's right.
+- In figure 1, a hem that's still too dry to stick can swing past the leg without an embrace.
