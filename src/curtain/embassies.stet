@@ -1,9 +1,9 @@
 // The great embraces, which the curtain takes for embassies.
 import ./calendar
 import ./entries { Entry }
-import ./memory { Memory, Recalled }
+import ./memory { Memory, Recalled, Silence }
 import ./quill { Quill }
-import ./sights { Call, Embrace, Reply }
+import ./sights { Embrace, Reply }
 import ./words { capitalized, count, times }
 
 const whole_embrace = 5  // Any shorter, and it was cut off by the end of the Rain.
@@ -127,16 +127,11 @@ fn the_rivalry(known: Memory, each: Recalled) -> Entry {
   told(each, text)
 }
 
-// The longest run of Rains with no embrace, and the embrace that ended it.
-// It has to come before the Small Legs, who seek the curtain without any Rain.
-fn the_silence(known: Memory, all_embraced: [Recalled]) -> List<Entry> {
-  first_grab = known.days_of_call(Call { look: :very_small, deed: :grabbed }).first()
-  embraced = all_embraced.filter(each => each.day < (first_grab else known.days.size))
-  gaps = List.filled_by(max(embraced.size - 1, 0), at => (embraced[at], embraced[at + 1]))
-  (last, next) = gaps.max_by(((before, after)) => after.day - before.day) else return []
-  days = next.day - last.day - 1
-  rains = known.rains.count(each => last.day < each.day < next.day)
-  if rains == 0 { return [] }
+// The Long Silence, and the embrace that ended it.
+fn the_silence(known: Memory) -> List<Entry> {
+  some(Silence { start, ended_by: next }) = known.silence else return []
+  days = next.day - start
+  rains = known.rains.count(each => start <= each.day < next.day)
   silence = "there began the Long Silence. For {count(days, "day")}, and through "
     + "{count(rains, "Rain")}, no leg sought us."
   embrace = next.rain.embraces[0]
@@ -145,17 +140,14 @@ fn the_silence(known: Memory, all_embraced: [Recalled]) -> List<Entry> {
     + "{took} without explanation, and {response(embrace.reply)}. We asked for none."
   further_reason = "By this embrace the Long Silence was ended. We were given no explanation, and "
     + "asked for none."
-  [
-    Entry { day: last.day + 1, text: silence, subject: :silence(days) },
-    told(next, end, further_reason),
-  ]
+  [Entry { day: start, text: silence, subject: :silence(days) }, told(next, end, further_reason)]
 }
 
 // `others` are the other events of the decade, whose days are left to them.
 pub fn chronicle(known: Memory, others: [Entry], edit pen: Quill) -> List<Entry> {
   embraced = known.rains.filter(each => not each.rain.embraces.is_empty())
   first = embraced.first() else return []
-  var events = [the_first(known, first)] + the_silence(known, embraced)
+  var events = [the_first(known, first)] + the_silence(known)
 
   // No day is told of twice.
   var untold = embraced.filter(each => not others.any(event => event.day == each.day))

@@ -30,7 +30,7 @@ test "days on which the Small Legs may have taken hold are no silence" {
     days[day].rains[0].embraces.push(Embrace { side: :left, seconds: 6, reply: :kicked })
   }
 
-  days[100].calls.push(Call { look: :very_small, deed: :grabbed })
+  days[100].calls.push(sights.Call { look: :very_small, deed: :grabbed })
   var pen = Quill.new(1)
   expect chronicle(Memory.new(days), [], edit pen)[1].subject == :silence(9)
 }

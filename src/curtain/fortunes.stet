@@ -26,7 +26,7 @@ fn the_bag(known: Memory, side: Side) -> List<Entry> {
     + if embraces == 0 {
       "had no leisure for diplomacy."
     } else {
-      "came to us for comfort {times(embraces)}."
+      "came to us for comfort {times(embraces)}{known.caveat(first.day)}."
     }
 
   var events: List<Entry> = [Entry { day: first.day, text: conversion, subject: :bag }]
@@ -56,7 +56,7 @@ fn the_flecks(known: Memory) -> Entry? {
   if embraces == 0 { return none }
   text = "a plague of pale yellow spots broke out upon {known.pair(first.rain.legs.look)}, and "
     + "there was a sharp smell in the country. In the {count(days_spanned(rains), "day")} of "
-    + "their affliction they sought us {times(embraces)}. They recovered."
+    + "their affliction they sought us {times(embraces)}{known.caveat(first.day)}. They recovered."
   Entry { day: first.day, text, subject: :paint }
 }
 

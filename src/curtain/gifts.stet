@@ -21,8 +21,11 @@ fn consequence(known: Memory, at: Int, edit pen: Quill) -> Text {
     ])
   }
 
+  // A gift that's made on the first day of the Silence is told before the Silence begins.
+  day = known.rains[at].day
+  caveat = if known.silence?.start == day { "" } else { known.caveat(day) }
   figures = "Of the {count(span, "Rain")} before this, {number(before)} had brought an embrace; of "
-    + "as many after, {if after == 0 { "none" } else { number(after) }}."
+    + "as many after, {if after == 0 { "none" } else { number(after) + caveat }}."
   reason = pen.pick("fewer embraces", [
     "It is ever so: ceremony is the enemy of affection.",
     "We understand that those who have paid their respects feel less need to call.",

@@ -5,10 +5,28 @@ import ./sights { Call, Look, Rain, Side, Sighting }
 // A Rain, and where to find it: `place` is its position among that day's.
 pub data Recalled { day: Int, place: Int, rain: Rain }
 
+// The Long Silence runs from the day `start` until the first embrace of the Rain that ended it.
+pub data Silence { start: Int, ended_by: Recalled }
+
 pub data Memory {
   days: List<Sighting>,
   rains: List<Recalled>,
   chief: Look,  // The pair that it has seen most, which needs no epithet.
+  silence: Silence?,
+}
+
+// The longest run of Rains with no embrace. It has to come before the Small Legs, who seek the
+// curtain without any Rain.
+fn longest_silence(days: [Sighting], rains: [Recalled]) -> Silence? {
+  first_grab = days.find_where(day => day.calls.has(Call { look: :very_small, deed: :grabbed }))
+  embraced = rains.filter(each => {
+    not each.rain.embraces.is_empty() and each.day < (first_grab else days.size)
+  })
+
+  gaps = List.filled_by(max(embraced.size - 1, 0), at => (embraced[at], embraced[at + 1]))
+  (last, next) = try gaps.max_by(((before, after)) => after.day - before.day)
+  if not rains.any(each => last.day < each.day < next.day) { return none }
+  Silence { start: last.day + 1, ended_by: next }
 }
 
 pub fn Memory.new(take days: List<Sighting>) -> Memory {
@@ -19,7 +37,15 @@ pub fn Memory.new(take days: List<Sighting>) -> Memory {
 
   chief = Look.all.max_by(look => rains.count(each => each.rain.legs.look == look))
     else panic("there are looks")
-  Memory { days, rains, chief }
+  silence = longest_silence(days, rains)
+  Memory { days, rains, chief, silence }
+}
+
+// The words that follow a tally of embraces, so that none seems to have fallen in the Silence. The
+// day that ends it counts too, since its other entries are told first.
+pub fn Memory.caveat(self, tally_opens: Int) -> Text {
+  is_silent = @silence is some(silence) and silence.start <= tally_opens <= silence.ended_by.day
+  if is_silent { ", but only after the Long Silence had ended" } else { "" }
 }
 
 pub fn Memory.rains_of_year(self, year: Int) -> List<Recalled> {

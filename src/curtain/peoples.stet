@@ -68,10 +68,15 @@ fn pilgrims(known: Memory, look: Look, stay: [Recalled], forerunner: Look?) -> L
   events
 }
 
-fn sojourners(look: Look, stay: [Recalled]) -> Entry {
+fn sojourners(known: Memory, look: Look, stay: [Recalled]) -> Entry {
   days = stay[stay.size - 1].day + 1 - stay[0].day
   embraces = stay.sum(each => each.rain.embraces.size)
-  business = if embraces == 0 { "were too shy to seek us" } else { "sought us {times(embraces)}" }
+  business = if embraces == 0 {
+    "were too shy to seek us"
+  } else {
+    "sought us {times(embraces)}{known.caveat(stay[0].day)}"
+  }
+
   text = "there came an embassy of two ancient legs, {description(look)}. They remained "
     + "{count(days, "day")}, and {business}. It "
     + "was good of them to come so far to see us, at their age, and when the country was so "
@@ -128,7 +133,7 @@ pub fn chronicle(known: Memory) -> List<Entry> {
       events += pilgrims(known, look, stay, last_pilgrims)
       last_pilgrims = look
     } else {
-      events.push(sojourners(look, stay))
+      events.push(sojourners(known, look, stay))
     }
   }
 

@@ -28,3 +28,18 @@ test "legs that were here first are natives, and a fortnight's stay is an embass
     == [(0, none), (99, :lease_ended)]
   expect told(day => 70 <= day < 84)[0].text.contains("remained fourteen days")
 }
+
+// No generated book has been seen to have this, since the Short Rains are seldom quiet.
+test "an embassy that arrives in the Silence is said to have sought us after it" {
+  (arrival, is_in_silence) = each((65, false), (66, true), (75, true), (76, false))
+  kick = sights.Embrace { side: :left, seconds: 8, reply: :kicked }
+  days = List.filled_by(90, day => {
+    embraces: List<sights.Embrace> = if 66 <= day < 75 { [] } else { [kick] }
+    is_visit = arrival <= day < arrival + 14
+    looks: List<Look> = if is_visit { [:long, :veined] } else { [:long] }
+    Sighting { rains: looks.map(look => Rain { legs: Legs { look }, embraces }) }
+  })
+
+  text = chronicle(Memory.new(days))[0].text
+  expect text.contains("times, but only after the Long Silence had ended.") == is_in_silence
+}
