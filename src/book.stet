@@ -28,8 +28,8 @@ pub fn history(decade: Decade, seed: u64) -> List<Chapter> {
   annals.write(decade.days.map(day => witness.sighting(day)), seed)
 }
 
-// Two decades that are the same from the knee down get the same history, word for word, whoever
-// lived in the house and whatever was in their diary.
+// Two decades that are the same from the knee down get the same history, word for word and plate
+// for plate, whoever lived in the house and whatever was in their diary.
 pub proof fn the_curtain_writes_only_what_it_felt(a: Decade, b: Decade, seed: u64) {
   require a.days.size == b.days.size
   require every at, day in a.days { witness.days_feel_alike(day, b.days[at]) }

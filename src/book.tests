@@ -88,6 +88,10 @@ test "any bathroom's annals are solemn, innocent, in order and complete" (seed: 
   passages = chapters.flat_map(chapter => chapter.passages)
   for chapter in chapters { check_words("{chapter.title} {chapter.age else ""}") }
   for passage in passages { check_voice(passage.text) }
+  for plate in passages.filter_map(passage => passage.plate) {
+    check_voice("{plate.date}. {plate.caption}")
+  }
+
   expect passages.map(passage => passage.day).is_sorted()
   check_beats(passages, decade)
   check_embraces(passages, decade)

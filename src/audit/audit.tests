@@ -3,6 +3,7 @@ import ./embraces
 import ./hindsight
 import ./notes
 import ./people
+import ./plates
 import ./reckonings
 import ./record { Audit }
 import ./things
@@ -20,6 +21,7 @@ fn check_book(seed: u64) {
   titles.check_titles(audit)
   hindsight.check_hindsight(audit)
   notes.check_notes(audit)
+  plates.check_plates(audit)
 }
 
 test "any bathroom's book says what happened" (seed: u64) {

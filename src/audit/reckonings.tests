@@ -3,11 +3,11 @@ import /src/world/household { Role }
 import ./reading { figure_after, figure_of, words_of }
 import ./record { Audit, date_of, embraces_in, year_of }
 
-const ordinals = [
+pub const ordinals = [
   "first", "second", "third", "fourth", "fifth", "sixth", "seventh", "eighth", "ninth", "tenth",
 ]
 
-table season_of(month: Int) -> Str {
+pub table season_of(month: Int) -> Str {
   3..=5  => "spring"
   6..=8  => "summer"
   9..=11 => "autumn"

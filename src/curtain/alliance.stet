@@ -1,6 +1,7 @@
 // The very small pair, which is the only one that ever means it.
 import ./entries { Entry }
 import ./memory { Memory, description }
+import ./plates
 import ./sights { Call, Deed }
 import ./words { count, times }
 
@@ -24,7 +25,7 @@ fn the_taking_hold(known: Memory) -> Entry? {
     + "lesser pair of feet, with long toes, which they keep above; and with these they took hold "
     + "of our Hem, and did not shout, and did not let go. We had been embraced "
     + "{times(embraces)}, and had thought that we knew what it was."
-  Entry { day, text, subject: :grab }
+  Entry { day, text, subject: :grab, plate: plates.of_taking_hold(known, day) }
 }
 
 fn the_ring(known: Memory) -> Entry? {

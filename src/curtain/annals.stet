@@ -8,6 +8,7 @@ import ./eras
 import ./gifts
 import ./memory { Memory, Recalled }
 import ./peoples
+import ./plates { Plate }
 import ./fortunes
 import ./alliance
 import ./realm
@@ -16,7 +17,7 @@ import ./remarks
 import ./sights { Sighting }
 import ./words { capitalized, count, ordinal }
 
-pub data Passage { day: Int, text: Text, subject: Subject? = none }
+pub data Passage { day: Int, text: Text, subject: Subject? = none, plate: Plate? = none }
 
 // `age` is the name of the age that the chapter opens.
 pub data Chapter { age: Text? = none, title: Text, passages: List<Passage> }
@@ -98,7 +99,7 @@ fn conclusion(known: Memory) -> Chapter {
     passages: [
       Passage { day, text: sum, subject: :the_whole_reign },
       Passage { day, text: realm.last_word(known) },
-      Passage { day, text: alliance.last_word(known) },
+      Passage { day, text: alliance.last_word(known), plate: plates.of_last_day(known) },
     ],
   }
 }
@@ -171,7 +172,7 @@ fn dated(events: [Entry], year: Int, edit pen: Quill) -> List<Passage> {
     var text = "{opening} {event.text}"
     if event.subject is some(subject) { text = remarks.added_to(text, subject, edit pen) }
     if event.aftermath is some(aftermath) { text += " {aftermath}" }
-    passages.push(Passage { day: event.day, text, subject: event.subject })
+    passages.push(Passage { day: event.day, text, subject: event.subject, plate: event.plate })
     last = event.day
   }
 

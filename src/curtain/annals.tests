@@ -63,3 +63,11 @@ test "a day's embraces are told in the order in which they happened, and after t
       == order.filter(subject => subjects.has(subject))
   }
 }
+
+test "the first embrace keeps its plate, with no tower standing, whatever else it's told for" {
+  events = great_entries([], each(Happening.all), each(Happening.embrace, Happening.breach))
+  [told] = events.filter(event => event.plate?.occasion == :first_embrace)
+    else panic("one entry has the plate")
+  expect told.text.contains("for the first time")
+  expect told.plate?.embraced == :left and told.plate?.tower is none
+}

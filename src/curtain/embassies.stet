@@ -2,6 +2,7 @@
 import ./calendar
 import ./entries { Entry }
 import ./memory { Memory, Recalled, Silence }
+import ./plates
 import ./quill { Quill }
 import ./sights { Embrace, Reply }
 import ./words { capitalized, count, times }
@@ -31,7 +32,7 @@ fn the_first(known: Memory, each: Recalled) -> Entry {
     + "foreign relations."
   further_reason = "It was then that a leg drew us to itself for the first time, and from this we "
     + "date all our foreign relations."
-  told(each, text, further_reason)
+  Entry { ..told(each, text, further_reason), plate: plates.of_first_embrace(known, each) }
 }
 
 fn has_sought_before(known: Memory, each: Recalled, side: sights.Side) -> Bool {

@@ -1,6 +1,7 @@
 // One event, as the curtain tells it.
 pub module
 
+import ./plates { Plate }
 import ./sights { Cleansing, Hue, Look, Remedy }
 
 // What an entry is about, so that an editor can look into it.
@@ -45,6 +46,7 @@ pub data Entry {
   text: Text,
   subject: Subject? = none,
   aftermath: Text? = none,
+  plate: Plate? = none,
 
   // What's said in place of `text`, if this embrace has just been told for another reason.
   further_reason: Text? = none,

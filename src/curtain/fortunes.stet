@@ -1,6 +1,7 @@
 // What befalls the legs: the bag, the marks that they bear, and their absences.
 import ./entries { Entry }
 import ./memory { Memory, Recalled }
+import ./plates
 import ./sights { Mark, Side }
 import ./words { count, times }
 
@@ -29,7 +30,9 @@ fn the_bag(known: Memory, side: Side) -> List<Entry> {
       "came to us for comfort {times(embraces)}{known.caveat(first.day)}."
     }
 
-  var events: List<Entry> = [Entry { day: first.day, text: conversion, subject: :bag }]
+  caption = "{convert} appears before us robed, and {other} is left to do the work of two."
+  plate = plates.of_rain(known, first, :robe, caption)
+  var events: List<Entry> = [Entry { day: first.day, text: conversion, subject: :bag, plate }]
   if marked(known, :wasted(side)).first() is some(after) {
     text = "{convert} put off the robe, having worn it {count(days_spanned(rains), "day")}. It was "
       + "thin, and pale, and had been much reduced by the discipline."

@@ -1,6 +1,7 @@
 // The countermeasures, which the curtain takes for gifts and fortifications.
 import ./entries { Entry }
 import ./memory { Memory, Recalled }
+import ./plates { Plate }
 import ./quill { Quill }
 import ./sights { Bottle, Color, Remedy }
 import ./words { capitalized, count, number, ordinal }
@@ -59,13 +60,26 @@ fn bestowal(known: Memory, each: Recalled, remedy: Remedy) -> Text {
   }
 }
 
+fn plate_of(known: Memory, each: Recalled, remedy: Remedy) -> Plate? {
+  pair = known.pair(each.rain.legs.look)
+  (occasion, caption): (plates.Occasion, Text) = match remedy {
+    :standing_back | :wet_seal => return none
+    :bottle => (:tribute, "{pair} bring us tribute, and the first tower is set upon our Hem.")
+    :magnets => (:jewels, "We are invested with three black jewels, in the presence of {pair}.")
+    :clothespin => (:fortress, "The Fortress is raised for our safety, and {pair} stand guard.")
+  }
+
+  plates.of_rain(known, each, occasion, caption)
+}
+
 fn bestowals(known: Memory, edit pen: Quill) -> List<Entry> {
   var events = List<Entry>()
   for remedy in Remedy.all {
     at = known.rains.find_where(each => each.rain.works.has(remedy)) else continue
     text = bestowal(known, known.rains[at], remedy)
     aftermath = consequence(known, at, edit pen)
-    events.push(Entry { day: known.rains[at].day, text, subject: :remedy(remedy), aftermath })
+    (day, plate) = (known.rains[at].day, plate_of(known, known.rains[at], remedy))
+    events.push(Entry { day, text, subject: :remedy(remedy), aftermath, plate })
   }
 
   events

@@ -3,6 +3,7 @@ import ./calendar
 import ./embassies { response }
 import ./entries { Entry }
 import ./memory { Memory, Recalled, description }
+import ./plates
 import ./sights { Call, Look }
 import ./words { count, number, times }
 
@@ -62,7 +63,9 @@ fn pilgrims(known: Memory, look: Look, stay: [Recalled], forerunner: Look?) -> L
     if first_embrace(known, look, stay) is some(submission) { events.push(submission) }
     text = "{pair} came on a day that was not one of their two, and they have dwelt among us ever "
       + "since. They had given up their own country in order to be near us."
-    events.push(Entry { day: settled.day, text, subject: :moved_in })
+    caption = "{pair} give up their own country, and come to dwell among us."
+    plate = plates.of_rain(known, settled, :settlement, caption)
+    events.push(Entry { day: settled.day, text, subject: :moved_in, plate })
   }
 
   events

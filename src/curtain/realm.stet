@@ -5,7 +5,7 @@ import ./quill { Quill }
 import ./sights { Call, Cleansing, Hue, Mildew }
 import ./words { capitalized, count, number, ordinal }
 
-const visible_extent = 100
+pub const visible_extent = 100
 
 table character(hue: Hue) -> Str {
   :pink   => "a soft and hopeful people"
