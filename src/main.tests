@@ -1,5 +1,5 @@
 // These tests run the real main on a simulated machine.
-import server/scenarios { CommandResult, read_file, run_command }
+import server/scenarios { CommandResult, read_file, run_command, write_file }
 
 fn with_tool(scene: fn()) { scenarios.run(main, autostart: false, scene) }
 
@@ -19,5 +19,54 @@ test "a bad option is refused" with scenarios {
   with_tool(() => {
     expect run_command(each("--seed x", "--seed -1", "--window")).exit_code == 2
     expect run_command("--help").stdout.contains("--seed")
+  })
+}
+
+test "pictures are saved in a new folder, the same each time, and don't change the book"
+    with scenarios {
+  set_time_limit(120s)
+  with_tool(() => {
+    expect run_command("--seed 3 --plates new/pictures") == run_command("--seed 3")
+    expect run_command("--seed 3 --plates again -o again/annals.txt") == CommandResult {}
+    for number in 1..=8 {
+      plate = read_file("new/pictures/plate-{number}.svg")
+      expect plate is not none and plate == read_file("again/plate-{number}.svg")
+    }
+  })
+}
+
+test "old pictures are replaced, and other files are kept" with scenarios {
+  set_time_limit(120s)
+  with_tool(() => {
+    write_file("pictures/mine.txt", "Keep this.\n")
+    write_file("pictures/plate-8.svg", "Old.")
+    expect run_command("--seed 41 --plates pictures -o annals.txt") == CommandResult {}
+    expect read_file("pictures/mine.txt") == "Keep this.\n"
+    expect (read_file("pictures/plate-8.svg") else "").starts_with("<svg")
+  })
+}
+
+test "if the pictures can't be saved, the path is named and there's no book" with scenarios {
+  set_time_limit(120s)
+  (options, path) = each(
+    ("--plates taken", "taken"),
+    ("--plates blocked -o annals.txt", "blocked/plate-5.svg"),
+    ("--plates pictures -o pictures/plate-2.svg", "plate-2.svg"),
+  )
+  with_tool(() => {
+    write_file("taken", "A file, and not a folder.\n")
+    write_file("blocked/plate-1.svg", "Old.")
+    write_file("blocked/plate-5.svg/inside", "A folder, and not a file.\n")
+    refusal = run_command("--seed 3 {options}")
+    expect refusal.exit_code == 1 and refusal.stdout == "" and refusal.stderr.contains(path)
+    expect read_file("annals.txt") is none and read_file("blocked/plate-1.svg") == "Old."
+    expect read_file("taken") == "A file, and not a folder.\n"
+  })
+}
+
+test "--plates needs a folder" with scenarios {
+  with_tool(() => {
+    refusal = run_command("--seed 3 --plates")
+    expect refusal.exit_code == 2 and refusal.stdout == "" and refusal.stderr.contains("--plates")
   })
 }

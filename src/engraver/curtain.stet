@@ -1,0 +1,51 @@
+// The curtain, and what is on its Hem.
+import markup
+import ./svg { group, path }
+
+const folds = 10
+
+pub data Point { x: Int, y: Int }
+
+// Where the Hem's lower edge is at each crease, from left to right.
+pub type Hem { fold_width: Int, creases: List<Point> }
+
+pub fn Hem.hanging(left: Int, y: Int, fold_width: Int) -> Hem {
+  creases = List.filled_by(folds + 1, at => Point { x: left + at * fold_width, y })
+  Hem { fold_width, creases }
+}
+
+const band_height = 26
+
+// The scalloped edge, from its left end.
+fn Hem.edge(self, raised: Int) -> Text {
+  var outline = "{@creases[0].x} {@creases[0].y - raised}"
+  for at in 1..=folds {
+    (from, to) = (@creases[at - 1], @creases[at])
+    outline += "Q{(from.x + to.x) / 2} {(from.y + to.y) / 2 + 9 - raised} {to.x} {to.y - raised}"
+  }
+
+  outline
+}
+
+pub fn Hem.drawn(self) -> Html {
+  (left, right) = (@creases[0], @creases[folds])
+  var creases = "", shading = "", band = ""
+  for at in 0..folds {
+    (top, from, to) = (left.x + at * @fold_width, @creases[at], @creases[at + 1])
+    creases += "M{top} 60Q{top} 270 {from.x} {from.y}"
+    for line in 1..=3 {
+      shading += "M{top + line * 4} 60Q{top + line * 4} 270 {from.x + line * 4} {from.y - line * 30}"
+    }
+
+    (x, y) = ((from.x + to.x) / 2, (from.y + to.y) / 2 + 9)
+    band += "M{from.x} {from.y}Q{x} {y} {to.x} {to.y}v-{band_height}"
+      + "Q{x} {y - band_height} {from.x} {from.y - band_height}z"
+  }
+
+  group("curtain", [
+    path("plastic", "M{left.x} 60L{@edge(0)}L{right.x} 60z"),
+    path("fine", creases + shading),
+    path("hem band", band),
+    path("stitches", "M{@edge(band_height - 6)}"),
+  ])
+}

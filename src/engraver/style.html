@@ -1,0 +1,26 @@
+<style>
+svg { stroke-linecap: round; stroke-linejoin: round }
+path, circle, rect { fill: none; stroke: #2b2118; stroke-width: 2 }
+text { fill: #2b2118; font-family: Georgia, "Times New Roman", "Liberation Serif", serif }
+.caption { font-style: italic }
+.heading { letter-spacing: 4px }
+.paper { fill: #f7f0de }
+.sheet { fill: #f7f0de; stroke: none }
+.fine { stroke-width: .8 }
+.bold { stroke-width: 3.5 }
+.ruled { fill: url(#ruled); stroke: none }
+.hatched { fill: url(#hatched) }
+.enamel { fill: #fffdf6 }
+.iron { fill: #b9b6ac }
+.chain { stroke-width: 4.5; stroke-dasharray: 1 6 }
+.plastic { fill: #dfeae4; fill-opacity: .72 }
+.band { fill: #c9dbd3 }
+.stitches { stroke-width: 1; stroke-dasharray: 4 4 }
+.drops { stroke: #3d6f96; stroke-width: 1.6; stroke-dasharray: 20 11 7 14 }
+.ripples { stroke: #3d6f96; stroke-width: 1.3 }
+</style>
+<defs>
+<pattern id="ruled" width="8" height="5" patternUnits="userSpaceOnUse"><path class="fine" d="M0 2h8" opacity=".55"/></pattern>
+<pattern id="hatched" width="8" height="4" patternUnits="userSpaceOnUse" patternTransform="rotate(-40)"><path class="fine" d="M0 2h8"/></pattern>
+<clipPath id="scene"><rect x="30" y="30" width="740" height="570"/></clipPath>
+</defs>
