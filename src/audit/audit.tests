@@ -1,4 +1,5 @@
 // Checks what a printed book says against what happened.
+import /src/edition
 import ./embraces
 import ./hindsight
 import ./notes
@@ -21,7 +22,9 @@ fn check_book(seed: u64) {
   titles.check_titles(audit)
   hindsight.check_hindsight(audit)
   notes.check_notes(audit)
-  plates.check_plates(audit)
+
+  files = edition.illustrated(audit.chapters)
+  plates.check_plates(audit, files)
 }
 
 test "any bathroom's book says what happened" (seed: u64) {

@@ -1,8 +1,11 @@
 // Each plate, beside the record of the moment that it draws.
 import /src/curtain/plates { Occasion, Plate }
+import /src/edition
 import /src/world/bathroom { Bathing }
+import ./engravings
 import ./reckonings { ordinals, season_of }
 import ./record { Audit, Dated, date_of, year_of }
+import ./viewing { saved }
 import ./reading
 
 // `phrase` is in the paragraph that the plate follows.
@@ -64,7 +67,7 @@ fn check_plate(audit: Audit, plate: Plate, moment: Scene) {
   }
 }
 
-pub fn check_plates(audit: Audit) {
+pub fn check_plates(audit: Audit, files: [edition.File]) {
   var occasions = List<Occasion>()
   for passage in audit.chapters.flat_map(chapter => chapter.passages) {
     plate = passage.plate else continue
@@ -72,6 +75,8 @@ pub fn check_plates(audit: Audit) {
     expect passage.day == moment.day and passage.text.contains(moment.phrase)
     check_plate(audit, plate, moment)
     occasions.push(plate.occasion)
+    number = occasions.size
+    engravings.check_engraving(saved(files, "plate-{number}.svg"), plate, number)
 
     // The caption names the same leg first as the paragraph does.
     if plate.occasion is :first_embrace | :robe {

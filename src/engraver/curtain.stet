@@ -1,6 +1,7 @@
 // The curtain, and what is on its Hem.
 import markup
-import ./svg { group, path }
+import /src/curtain/sights { Mildew }
+import ./svg { circle, group, path }
 
 const folds = 10
 
@@ -48,4 +49,37 @@ pub fn Hem.drawn(self) -> Html {
     path("hem band", band),
     path("stitches", "M{@edge(band_height - 6)}"),
   ])
+}
+
+// The middle of the Hem's band, this many hundredths of the way along it.
+pub fn Hem.along(self, hundredths: Int) -> Point {
+  (fold, rest) = (hundredths * folds / 100, hundredths * folds % 100)
+  (from, to) = (@creases[fold], @creases[fold + 1])
+  Point {
+    x: from.x + (to.x - from.x) * rest / 100,
+    y: from.y + (to.y - from.y) * rest / 100 - band_height / 2 + 3,
+  }
+}
+
+// Each fold has its share of the mildew, so that nothing in front of the Hem can hide it all.
+pub fn Hem.mildewed(self, mildew: Mildew) -> Html {
+  across = (@fold_width * mildew.extent + 500) / 1000
+  var colonies = List<Html>()
+  for fold in 0..folds {
+    middle = @along(fold * 10 + 5)
+    left = middle.x - across / 2
+    (top, down) = (middle.y - 10 - fold * 5 % 7, 22 + fold * 5 % 7)
+    colonies.push("""
+      <rect class="colony" x="{left}" y="{top}" width="{across}" height="{down}" rx="13"/>
+      """)
+    for spore in 0..across {
+      rise = (spore * spore * 7 + spore * 13 + fold * 11) % 47
+      (x, y) = (left + spore, middle.y + 10 - rise)
+      if spore % 3 != 1 {
+        colonies.push(circle("spore", x, y, if rise < 34 { 2 } else { 1 }))
+      }
+    }
+  }
+
+  group("mildew {mildew.hue.name}", colonies)
 }

@@ -4,26 +4,46 @@ pub module
 import markup
 import unicode/wrapping
 import /src/curtain/plates { Plate }
-import ./curtain { Hem }
+import ./curtain { Hem, Point }
+import ./descriptions
 import ./room
 import ./svg { Picture, rect, words }
+import ./things
 
 const style: Html = embed "style.html"
 const height = 790
 const caption_columns = 46
 
-fn scene(plate: Plate) -> List<Html> {
-  if not plate.is_raining {
-    return [room.tiles(), room.whole_basin(), Hem.hanging(150, 466, 40).drawn(), room.steam(330, 0)]
+// These are hundredths of the way along the Hem, where no leg stands in front of them.
+const jewel_places = [51, 20, 83]
+
+fn adorned(hem: Hem, plate: Plate) -> List<Html> {
+  var parts: List<Html> = [hem.drawn()]
+  if plate.mildew is some(mildew) { parts.push(hem.mildewed(mildew)) }
+  for place in jewel_places[..plate.jewels] { parts.push(things.jewel(hem.along(place))) }
+  if plate.has_fortress { parts.push(things.fortress(hem.along(99))) }
+  if plate.tower is some(color) {
+    spot = hem.along(8)
+    parts.push(things.tower(color, Point { x: spot.x, y: spot.y + 16 }))
   }
 
-  [
-    room.tiles(),
-    room.open_basin(),
-    Hem.hanging(142, 432, 51).drawn(),
-    room.rain(250, 580),
-    room.steam(410, 0),
-  ]
+  parts
+}
+
+fn in_the_rain(plate: Plate) -> List<Html> {
+  [room.open_basin()][..]
+    + adorned(Hem.hanging(142, 432, 52), plate)
+    + [room.rain(262, 580), room.steam(410, 0)]
+}
+
+fn between_rains(plate: Plate) -> List<Html> {
+  var parts = [room.whole_basin()][..] + adorned(Hem.hanging(150, 466, 40), plate)
+  if plate.has_pretender { parts.push(things.pretender(Point { x: 688, y: 516 })) }
+  parts + [room.steam(350, 0)]
+}
+
+fn scene(plate: Plate) -> List<Html> {
+  [room.tiles()][..] + if plate.is_raining { in_the_rain(plate) } else { between_rains(plate) }
 }
 
 fn inscription(plate: Plate, number: Int) -> List<Html> {
@@ -33,20 +53,9 @@ fn inscription(plate: Plate, number: Int) -> List<Html> {
     + [words("{plate.date}.", 400, 752, 24, "date")]
 }
 
-fn description(plate: Plate) -> Text {
-  setting = if plate.is_raining {
-    "the Basin, a bathtub with its near side cut away. Rain is falling, and the Hem hangs inside"
-  } else {
-    "the Basin, a bathtub seen from the Tiles. No Rain falls, and the Hem hangs outside"
-  }
-
-  "An engraving of {setting}. All above the Knee is lost in steam. "
-    + "The caption reads: {plate.caption} {plate.date}."
-}
-
 pub fn engrave(plate: Plate, number: Int) -> Picture {
   framed: Html = "<g clip-path=\"url(#scene)\">\n{Html.join(scene(plate))}</g>\n"
   borders = [rect("bold", 30, 30, 740, 570), rect("fine", 16, 16, 768, height - 32)]
   body = [rect("sheet", 0, 0, svg.width, height), framed][..] + borders + inscription(plate, number)
-  svg.picture("Plate {number}", description(plate), height, style, body)
+  svg.picture("Plate {number}", descriptions.of(plate), height, style, body)
 }

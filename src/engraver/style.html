@@ -18,6 +18,24 @@ text { fill: #2b2118; font-family: Georgia, "Times New Roman", "Liberation Serif
 .stitches { stroke-width: 1; stroke-dasharray: 4 4 }
 .drops { stroke: #3d6f96; stroke-width: 1.6; stroke-dasharray: 20 11 7 14 }
 .ripples { stroke: #3d6f96; stroke-width: 1.3 }
+.tint { fill: currentColor }
+.gleam { stroke: #fff; stroke-width: 3 }
+.bubble { fill: #e4f1f7; stroke-width: 1.3 }
+.jet { fill: #111 }
+.timber { fill: #dfb571 }
+.hole { stroke-width: 1.3 }
+.colony { fill: currentColor; fill-opacity: .55; stroke: none }
+.spore { fill: currentColor; stroke-width: .3 }
+.green { color: #4f9a5c }
+.white { color: #fff }
+.blue { color: #4479c2 }
+.amber { color: #e0a028 }
+.violet { color: #8b5fb8 }
+.red { color: #c53d35 }
+.pink { color: #e8709a }
+.black { color: #1d1d1d }
+.gray { color: #82827f }
+.orange { color: #ea7d1c }
 </style>
 <defs>
 <pattern id="ruled" width="8" height="5" patternUnits="userSpaceOnUse"><path class="fine" d="M0 2h8" opacity=".55"/></pattern>
