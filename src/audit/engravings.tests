@@ -1,9 +1,9 @@
 // What's drawn in a plate's file, beside what the curtain said to draw.
-import /src/curtain/plates { Plate }
-import /src/curtain/sights { Color, Hue, Mildew }
+import /src/curtain/plates { Pair, Plate }
+import /src/curtain/sights { Color, Hue, Legs, Look, Mark, Mildew, Side }
 import /src/engraver/engraving
 import ./reading
-import ./viewing { View }
+import ./viewing { Element, View }
 
 // The colonies cover as much of the Hem's length as the mildew does, to within a fiftieth.
 fn check_mildew(view: View, mildew: Mildew?) {
@@ -31,6 +31,42 @@ fn check_hem(view: View, plate: Plate) {
   check_mildew(view, plate.mildew)
 }
 
+// How far from the left a group has been placed, as 475 is in "translate(475 466)".
+fn placed_at(group: Element) -> Int {
+  (group.tag.get("transform") else "").trim_prefix("translate(").cut(' ').0.to_int()
+    else panic("it wasn't placed")
+}
+
+// The leg that a reader would take this label to name, which is the one that it lies nearest to.
+fn leg_labeled(view: View, name: Str) -> Element {
+  label = view.all("name").first_where(each => each.text.lower_ascii() == name.lower_ascii())
+    else panic("no label has that name")
+  view.all("leg").min_by(leg => (placed_at(leg) - label.number("x")).abs())
+    else panic("there are no legs")
+}
+
+fn check_legs(view: View, plate: Plate) {
+  expect view.all("leg").size == view.all("name").size
+  expect view.all("leg").size == if plate.pair is none { 0 } else { 2 }
+  pair = plate.pair else return
+  expect view.description().contains(pair.description)
+  marks = pair.legs.marks
+  for (side, name) in [(Side.left, pair.left), (Side.right, pair.right)] {
+    expect leg_labeled(view, name).classes.has(side.name)
+    shown = view.elements.filter(each => each.classes.has("leg") and each.classes.has(side.name))
+    signs = [
+      ("pale", marks.has(:wasted(side))),
+      ("tanned", marks.has(:tanned) and not marks.has(:wasted(side))),
+      ("painted", marks.has(:painted)),
+      ("mud", marks.has(:muddy)),
+      ("flecks", marks.has(:flecked)),
+    ]
+    for (class, is_there) in signs {
+      expect shown.any(each => each.classes.has(class)) == is_there
+    }
+  }
+}
+
 pub fn check_engraving(source: Str, plate: Plate, number: Int) {
   view = View.new(source)
   view.check_words()
@@ -40,6 +76,7 @@ pub fn check_engraving(source: Str, plate: Plate, number: Int) {
   expect view.all("rain").size == Int(plate.is_raining)
   expect view.all("hole").size == if plate.has_pretender { 12 } else { 0 }
   check_hem(view, plate)
+  check_legs(view, plate)
 }
 
 const bare = Plate { occasion: :jewels, caption: "We hang.", date: "In the first spring" }
@@ -58,10 +95,53 @@ test "the Hem has just what the plate says" (
   check_drawn(Plate { ..bare, tower, jewels, has_fortress, mildew, is_raining })
 }
 
+test "a caption that takes three lines doesn't run into the date" {
+  caption = "The Illustrated Right appears before us robed, and the Illustrated Left is left to do "
+    + "the work of two."
+  check_drawn(Plate { ..bare, caption })
+}
+
 test "the Pretender shows its twelve holes" { check_drawn(Plate { ..bare, has_pretender: true }) }
 
 test "every color that a tower or the mildew can have is in the palette" {
   source = engraving.engrave(bare, 1).source
   names = Color.all.map(color => color.name) + Hue.all.map(hue => hue.name)
   expect names.all(name => source.contains(".{name} \{ color:"))
+}
+
+// These have the longest names that any legs do.
+fn with_legs(look: Look, take marks: List<Mark> = []) -> Plate {
+  pair = Pair {
+    legs: Legs { look, marks },
+    name: "the Illustrated Legs",
+    left: "the Illustrated Left",
+    right: "the Illustrated Right",
+    description: "as the book has them",
+    distinguished: :left,
+  }
+
+  Plate { ..bare, pair, is_raining: look is not :very_small }
+}
+
+// The others are never in a plate, since they neither take the Rain nor take hold.
+fn drawn_looks() -> List<Look> {
+  Look.all.filter(look => look is not :booted | :four_soft | :four_clicking)
+}
+
+fn drawing_of_legs(plate: Plate) -> List<Text> {
+  parts = View.new(engraving.engrave(plate, 1).source).elements
+  parts.filter(each => each.classes.has("leg")).map(each => "{each.tag.attributes}")
+}
+
+test "different pairs look different" {
+  drawings = drawn_looks().map(look => drawing_of_legs(with_legs(look)))
+  expect Set.of(drawings).size == drawn_looks().size
+}
+
+test "any legs are labeled, and show what has befallen them" (marks: List<Mark>) {
+  check_drawn(with_legs(each(drawn_looks()), marks))
+}
+
+test "swollen ankles show" {
+  expect drawing_of_legs(with_legs(:stout, [:swollen])) != drawing_of_legs(with_legs(:stout))
 }

@@ -18,7 +18,14 @@ pub type Occasion =
   | last_day
 
 // A pair of legs, with the words that the book has for it.
-pub data Pair { legs: Legs, name: Text, left: Text, right: Text, description: Text }
+pub data Pair {
+  legs: Legs,
+  name: Text,
+  left: Text,
+  right: Text,
+  description: Text,
+  distinguished: Side,  // The leg that has the scar or the design. It's one that's never robed.
+}
 
 pub fn Pair.leg(self, side: Side) -> Str {
   if side is :left { @left } else { @right }
@@ -40,12 +47,14 @@ pub data Plate {
 }
 
 fn pair(known: Memory, legs: Legs) -> Pair {
+  is_left_robed = known.rains.any(each => each.rain.legs.marks.has(:bagged(:left)))
   Pair {
     legs,
     name: known.pair(legs.look),
     left: known.leg(legs.look, :left),
     right: known.leg(legs.look, :right),
     description: memory.description(legs.look),
+    distinguished: if is_left_robed { :right } else { :left },
   }
 }
 

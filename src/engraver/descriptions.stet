@@ -1,7 +1,27 @@
 // Says what a plate shows, for readers who can't see it. They're told what the others would
 // recognize at once.
-import /src/curtain/plates { Plate }
-import /src/curtain/words { count }
+import /src/curtain/plates { Pair, Plate }
+import /src/curtain/sights { Mark }
+import /src/curtain/words { capitalized, count }
+
+fn of_mark(pair: Pair, mark: Mark) -> Text {
+  match mark {
+    :bagged(side) => "{capitalized(pair.leg(side))} is robed in a bag, and held out of the Rain."
+    :wasted(side) => "{capitalized(pair.leg(side))} is thin and pale."
+    :tanned => "They are brown."
+    :painted => "They have red on every toe."
+    :muddy => "They are covered in earth."
+    :flecked => "They have pale yellow spots."
+    :swollen => "They are swollen at the ankle."
+  }
+}
+
+fn of_legs(plate: Plate) -> List<Text> {
+  pair = plate.pair else return ["There are no legs."]
+  place = if plate.is_raining { "in the Basin" } else { "on the Tiles" }
+  ["{capitalized(pair.name)} stand {place}, {pair.description}."][..]
+    + pair.legs.marks.map(mark => of_mark(pair, mark))
+}
 
 fn on_the_hem(plate: Plate) -> Text {
   var items = List<Text>()
@@ -25,8 +45,8 @@ pub fn of(plate: Plate) -> Text {
     } else {
       "An engraving of the Basin, a bathtub seen from the Tiles. No Rain falls."
     },
-    on_the_hem(plate),
   ]
+  said += of_legs(plate) + [on_the_hem(plate)]
   if plate.has_pretender {
     said.push("Against the wall stands the Pretender, a flat packet with twelve holes and a Hem.")
   }

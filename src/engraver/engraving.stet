@@ -3,15 +3,17 @@ pub module
 
 import markup
 import unicode/wrapping
-import /src/curtain/plates { Plate }
+import /src/curtain/plates { Pair, Plate }
+import /src/curtain/sights { Side }
+import /src/curtain/words { capitalized }
 import ./curtain { Hem, Point }
 import ./descriptions
+import ./legs
 import ./room
-import ./svg { Picture, rect, words }
+import ./svg { Picture, rect }
 import ./things
 
 const style: Html = embed "style.html"
-const height = 790
 const caption_columns = 46
 
 // These are hundredths of the way along the Hem, where no leg stands in front of them.
@@ -30,32 +32,65 @@ fn adorned(hem: Hem, plate: Plate) -> List<Html> {
   parts
 }
 
+const label_width = 284
+
+// A leg's name, on a tablet that lies on the Tiles, with a line to its heel.
+fn label(name: Str, side: Side, center: Int, heel: Point) -> Html {
+  x = center + legs.outward(side) * (label_width / 2 + 8)
+  svg.group("label {side.name}", [
+    svg.path("leader", "M{heel.x} {heel.y + 6}L{center + legs.outward(side) * 90} 558"),
+    rect("paper", x - label_width / 2, 558, label_width, 34),
+    svg.words(capitalized(name), x, 583, 22, "name"),
+  ])
+}
+
+// `ground` is midway between the heels.
+fn standing(pair: Pair, ground: Point, apart: Int) -> List<Html> {
+  Side.all.flat_map(side => {
+    heel = Point { x: ground.x + legs.outward(side) * apart / 2, y: ground.y }
+    [legs.leg(pair, side, heel), label(pair.leg(side), side, ground.x, heel)]
+  })
+}
+
+// The steam comes down to just above the knees.
+fn steam_over(pair: Pair?, ground: Point) -> Html {
+  knee = pair.map(each => ground.y - legs.build(each.legs.look).height - 22)
+  room.steam(ground.x, knee else 0)
+}
+
 fn in_the_rain(plate: Plate) -> List<Html> {
-  [room.open_basin()][..]
-    + adorned(Hem.hanging(142, 432, 52), plate)
-    + [room.rain(262, 580), room.steam(410, 0)]
+  ground = Point { x: 407, y: 466 }
+  var parts = [room.open_basin()][..] + adorned(Hem.hanging(142, 432, 52), plate)
+  parts.push(room.rain(262, 580))
+  if plate.pair is some(pair) { parts += standing(pair, ground, 136) }
+  parts + [steam_over(plate.pair, ground)]
 }
 
 fn between_rains(plate: Plate) -> List<Html> {
+  ground = Point { x: 350, y: 540 }
   var parts = [room.whole_basin()][..] + adorned(Hem.hanging(150, 466, 40), plate)
   if plate.has_pretender { parts.push(things.pretender(Point { x: 688, y: 516 })) }
-  parts + [room.steam(350, 0)]
+  if plate.pair is some(pair) { parts += standing(pair, ground, 66) }
+  parts + [steam_over(plate.pair, ground)]
 }
 
 fn scene(plate: Plate) -> List<Html> {
   [room.tiles()][..] + if plate.is_raining { in_the_rain(plate) } else { between_rains(plate) }
 }
 
-fn inscription(plate: Plate, number: Int) -> List<Html> {
-  lines = wrapping.at_spaces(plate.caption, F64(caption_columns), word => F64(word.char_count()))
-  [words("PLATE {number}", 400, 638, 22, "heading")]
-    + List.filled_by(lines.size, at => words(lines[at], 400, 676 + at * 35, 28, "caption"))
-    + [words("{plate.date}.", 400, 752, 24, "date")]
+fn inscription(number: Int, caption: [Text], date: Str) -> List<Html> {
+  [svg.words("PLATE {number}", 400, 638, 22, "heading")]
+    + List.filled_by(caption.size, at => svg.words(caption[at], 400, 676 + at * 35, 28, "caption"))
+    + [svg.words("{date}.", 400, 682 + caption.size * 35, 24, "date")]
 }
 
 pub fn engrave(plate: Plate, number: Int) -> Picture {
+  caption = wrapping.at_spaces(plate.caption, F64(caption_columns), word => F64(word.char_count()))
+  height = 720 + caption.size * 35
   framed: Html = "<g clip-path=\"url(#scene)\">\n{Html.join(scene(plate))}</g>\n"
   borders = [rect("bold", 30, 30, 740, 570), rect("fine", 16, 16, 768, height - 32)]
-  body = [rect("sheet", 0, 0, svg.width, height), framed][..] + borders + inscription(plate, number)
+  body = [rect("sheet", 0, 0, svg.width, height), framed][..]
+    + borders
+    + inscription(number, caption, plate.date)
   svg.picture("Plate {number}", descriptions.of(plate), height, style, body)
 }

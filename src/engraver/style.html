@@ -26,6 +26,21 @@ text { fill: #2b2118; font-family: Georgia, "Times New Roman", "Liberation Serif
 .hole { stroke-width: 1.3 }
 .colony { fill: currentColor; fill-opacity: .55; stroke: none }
 .spore { fill: currentColor; stroke-width: .3 }
+.leader { stroke-width: 1.6 }
+.fair { color: #f2dac0 }
+.tanned { color: #c48a55 }
+.pale { color: #fcf9f4 }
+.skin { fill: currentColor }
+.toe { stroke-width: 1.3 }
+.nail { fill: #fffdf6; stroke-width: .6 }
+.painted { fill: #c5202a; stroke: #c5202a; stroke-width: 2 }
+.freckles .spot { fill: #a35a28; stroke: none }
+.mud .spot { fill: #5e4226; fill-opacity: .8; stroke: none }
+.flecks .spot { fill: #fbf08e; stroke-width: .6 }
+.fur { stroke-width: 1.3 }
+.scar { stroke: #9c3b36; stroke-width: 2.6 }
+.design { fill: #2b57a8; stroke: #2b57a8; stroke-width: 1 }
+.veins { stroke: #4a6db0; stroke-width: 1.6 }
 .green { color: #4f9a5c }
 .white { color: #fff }
 .blue { color: #4479c2 }
