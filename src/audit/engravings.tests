@@ -57,13 +57,19 @@ fn check_legs(view: View, plate: Plate) {
     signs = [
       ("pale", marks.has(:wasted(side))),
       ("tanned", marks.has(:tanned) and not marks.has(:wasted(side))),
-      ("painted", marks.has(:painted)),
+      ("robe", marks.has(:bagged(side))),
+      ("embrace", plate.embraced == side),
+      ("painted", marks.has(:painted) and not marks.has(:bagged(side))),
       ("mud", marks.has(:muddy)),
       ("flecks", marks.has(:flecked)),
     ]
     for (class, is_there) in signs {
       expect shown.any(each => each.classes.has(class)) == is_there
     }
+
+    said = view.description().lower_ascii()
+    expect said.contains("{name.lower_ascii()} is robed") == marks.has(:bagged(side))
+    expect said.contains("wrapped round {name.lower_ascii()}") == (plate.embraced == side)
   }
 }
 
@@ -75,6 +81,7 @@ pub fn check_engraving(source: Str, plate: Plate, number: Int) {
   expect ["basin", "hem", "steam"].all(part => view.all(part).size == 1)
   expect view.all("rain").size == Int(plate.is_raining)
   expect view.all("hole").size == if plate.has_pretender { 12 } else { 0 }
+  expect view.all("grip").size == if plate.occasion is :taking_hold { 2 } else { 0 }
   check_hem(view, plate)
   check_legs(view, plate)
 }
@@ -144,4 +151,10 @@ test "any legs are labeled, and show what has befallen them" (marks: List<Mark>)
 
 test "swollen ankles show" {
   expect drawing_of_legs(with_legs(:stout, [:swollen])) != drawing_of_legs(with_legs(:stout))
+}
+
+test "the embrace and the robe are each on the leg that's named" {
+  (look, side) = (each(drawn_looks()), each(Side.all))
+  check_drawn(Plate { ..with_legs(look), embraced: side })
+  check_drawn(with_legs(look, [:bagged(side)]))
 }

@@ -8,11 +8,30 @@ const folds = 10
 pub data Point { x: Int, y: Int }
 
 // Where the Hem's lower edge is at each crease, from left to right.
-pub type Hem { fold_width: Int, creases: List<Point> }
+pub type Hem { left: Int, fold_width: Int, creases: List<Point> }
 
 pub fn Hem.hanging(left: Int, y: Int, fold_width: Int) -> Hem {
   creases = List.filled_by(folds + 1, at => Point { x: left + at * fold_width, y })
-  Hem { fold_width, creases }
+  Hem { left, fold_width, creases }
+}
+
+// The folds beyond a leg are gathered to it, and the nearest on its other side are dragged along.
+// `outward` is 1 if they come from the right, and -1 if from the left.
+pub fn Hem.gathered_to(self, shin: Point, outward: Int) -> Hem {
+  creases = @creases.map(crease => {
+    beyond = (crease.x - shin.x) * outward
+    if beyond >= 0 {
+      return Point { x: shin.x + outward * (8 + beyond / 5), y: shin.y - beyond / 8 }
+    }
+
+    pull = max(200 + beyond, 0)
+    Point {
+      x: crease.x + outward * pull / 12,
+      y: crease.y - (crease.y - shin.y) * pull * pull / 40_000,
+    }
+  })
+
+  Hem { ..self, creases }
 }
 
 const band_height = 26
@@ -29,10 +48,10 @@ fn Hem.edge(self, raised: Int) -> Text {
 }
 
 pub fn Hem.drawn(self) -> Html {
-  (left, right) = (@creases[0], @creases[folds])
+  right = @left + folds * @fold_width
   var creases = "", shading = "", band = ""
   for at in 0..folds {
-    (top, from, to) = (left.x + at * @fold_width, @creases[at], @creases[at + 1])
+    (top, from, to) = (@left + at * @fold_width, @creases[at], @creases[at + 1])
     creases += "M{top} 60Q{top} 270 {from.x} {from.y}"
     for line in 1..=3 {
       shading += "M{top + line * 4} 60Q{top + line * 4} 270 {from.x + line * 4} {from.y - line * 30}"
@@ -44,7 +63,7 @@ pub fn Hem.drawn(self) -> Html {
   }
 
   group("curtain", [
-    path("plastic", "M{left.x} 60L{@edge(0)}L{right.x} 60z"),
+    path("plastic", "M{@left} 60Q{@left} 270 {@edge(0)}Q{right} 270 {right} 60z"),
     path("fine", creases + shading),
     path("hem band", band),
     path("stitches", "M{@edge(band_height - 6)}"),

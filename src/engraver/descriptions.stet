@@ -19,8 +19,17 @@ fn of_mark(pair: Pair, mark: Mark) -> Text {
 fn of_legs(plate: Plate) -> List<Text> {
   pair = plate.pair else return ["There are no legs."]
   place = if plate.is_raining { "in the Basin" } else { "on the Tiles" }
-  ["{capitalized(pair.name)} stand {place}, {pair.description}."][..]
+  var said = ["{capitalized(pair.name)} stand {place}, {pair.description}."][..]
     + pair.legs.marks.map(mark => of_mark(pair, mark))
+  if plate.embraced is some(side) {
+    said.push("The Hem has left the wall of the Basin, and is wrapped round {pair.leg(side)}.")
+  }
+
+  if plate.occasion is :taking_hold {
+    said.push("Their lesser feet, two little hands, reach out of the steam and clutch the Hem.")
+  }
+
+  said
 }
 
 fn on_the_hem(plate: Plate) -> Text {

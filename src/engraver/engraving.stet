@@ -44,11 +44,17 @@ fn label(name: Str, side: Side, center: Int, heel: Point) -> Html {
   ])
 }
 
-// `ground` is midway between the heels.
-fn standing(pair: Pair, ground: Point, apart: Int) -> List<Html> {
+// `ground` is midway between the heels. A robed leg is held off it.
+fn heel(pair: Pair, side: Side, ground: Point) -> Point {
+  stride = if pair.legs.look is :very_small { 33 } else { 68 }
+  lift = if pair.legs.marks.has(:bagged(side)) { 24 } else { 0 }
+  Point { x: ground.x + legs.outward(side) * stride, y: ground.y - lift }
+}
+
+fn standing(pair: Pair, ground: Point, embraced: Side?) -> List<Html> {
   Side.all.flat_map(side => {
-    heel = Point { x: ground.x + legs.outward(side) * apart / 2, y: ground.y }
-    [legs.leg(pair, side, heel), label(pair.leg(side), side, ground.x, heel)]
+    at = heel(pair, side, ground)
+    [legs.leg(pair, side, at, embraced == side), label(pair.leg(side), side, ground.x, at)]
   })
 }
 
@@ -60,17 +66,30 @@ fn steam_over(pair: Pair?, ground: Point) -> Html {
 
 fn in_the_rain(plate: Plate) -> List<Html> {
   ground = Point { x: 407, y: 466 }
-  var parts = [room.open_basin()][..] + adorned(Hem.hanging(142, 432, 52), plate)
-  parts.push(room.rain(262, 580))
-  if plate.pair is some(pair) { parts += standing(pair, ground, 136) }
+  var hem = Hem.hanging(142, 432, 52)
+  if plate.pair is some(pair) and plate.embraced is some(side) {
+    hem = hem.gathered_to(legs.shin(pair.legs.look, heel(pair, side, ground)), legs.outward(side))
+  }
+
+  // A robed leg won't stand in the Rain.
+  marks = plate.pair?.legs.marks else []
+  left = if marks.has(:bagged(:right)) { ground.x + 14 } else { 262 }
+  right = if marks.has(:bagged(:left)) { ground.x - 14 } else { 580 }
+  var parts = [room.open_basin()][..] + adorned(hem, plate) + [room.rain(left, right)]
+  if plate.pair is some(pair) { parts += standing(pair, ground, plate.embraced) }
   parts + [steam_over(plate.pair, ground)]
 }
 
 fn between_rains(plate: Plate) -> List<Html> {
   ground = Point { x: 350, y: 540 }
-  var parts = [room.whole_basin()][..] + adorned(Hem.hanging(150, 466, 40), plate)
+  hem = Hem.hanging(150, 476, 40)
+  var parts = [room.whole_basin()][..] + adorned(hem, plate)
   if plate.has_pretender { parts.push(things.pretender(Point { x: 688, y: 516 })) }
-  if plate.pair is some(pair) { parts += standing(pair, ground, 66) }
+  if plate.pair is some(pair) { parts += standing(pair, ground, plate.embraced) }
+  if plate.occasion is :taking_hold {
+    parts += [legs.lesser_foot(:right, hem.along(21)), legs.lesser_foot(:left, hem.along(79))]
+  }
+
   parts + [steam_over(plate.pair, ground)]
 }
 

@@ -22,7 +22,7 @@ pub table build(look: Look) -> Build {
   :stout      => Build { height: 235, knee: 37, calf: 53, ankle: 23, foot: 74 }
   :bowed      => Build { knee: 25, calf: 31, bow: 38 }
   :arched     => Build { knee: 25, calf: 32, ankle: 14, arch: 22, foot: 100 }
-  :very_small => Build { height: 108, knee: 22, calf: 26, ankle: 17, arch: 0, foot: 46 }
+  :very_small => Build { height: 122, knee: 22, calf: 26, ankle: 17, arch: 0, foot: 46 }
   else        => Build {}
 }
 
@@ -134,7 +134,7 @@ fn Build.features(self, look: Look, is_distinguished: Bool) -> List<Html> {
     :freckled => [spots("freckles", @scattered(120), 1)]
     :furred => [strokes("fur", @scattered(230), "q5 3 3 11")]
     :scarred if is_distinguished => [strokes("scar", [@at(56, 0)], scar)]
-    :inked if is_distinguished => [strokes("design", [@at(34, 0)], swallow)]
+    :inked if is_distinguished => [strokes("design", [@at(43, 0)], swallow)]
     :veined => [strokes("veins", @scattered(16, 90), "q-7 9 0 16t-2 18")]
     :very_small => [strokes("creases", [@at(26, -90), @at(33, -90)], "q15 8 31 0")]
     else => []
@@ -148,26 +148,97 @@ fn Build.blemishes(self, marks: [Mark]) -> List<Html> {
   parts
 }
 
+// A bag, which is gathered under the knee by two bands.
+fn Build.robe(self) -> Html {
+  tied = min(82, 27_500 / @height)  // On the longest legs, the knee itself is in the steam.
+  var outer = List<Point>(), inner = List<Point>(), wrinkles = ""
+  for (level, slack) in [(tied, 3), (tied - 9, 14), (55, 10), (45, 17), (33, 15), (20, 22)] {
+    Section { middle, y, half } = @section(level)
+    outer.push(Point { x: middle + half + slack, y })
+    inner.push(Point { x: middle - half - slack * 3 / 4, y })
+    wrinkles += "M{middle - half} {y + 8}l{half} 16l{half / 2} -3M{middle + half} {y + 14}l-13 15"
+  }
+
+  foot = [(62, -32), (70, -6), (48, 9), (8, 7), (-@ankle - 9, 8), (-@ankle - 14, -18)]
+  Section { middle, y, half } = @section(tied)
+  (left, across) = (middle - half - 4, 2 * half + 8)
+  group("robe", [
+    path("bag bold", curve(outer + foot.map(((x, up)) => Point { x, y: up }) + inner.reversed())),
+    path("fine", wrinkles),
+    path("bag", "M{left} {y}l-9 -19l16 6l7 -10l{half - 10} 9l{half - 10} -9l7 10l16 -6l-9 19z"),
+    path(
+      "bands",
+      "M{left} {y}q{across / 2} 7 {across} 0M{left - 1} {y + 9}q{across / 2} 7 {across + 2} 0",
+    ),
+  ])
+}
+
+const hem_level = 27
+
+// The wet curtain, which comes from the outer side and is plastered round the calf.
+fn Build.embrace(self) -> Html {
+  (low, high) = (@at(hem_level, 100), @at(hem_level + 9, 100))
+  wrapped = [82, 66, 44, hem_level].map(level => @at(level, -112))
+  (top, end) = (wrapped[0], wrapped[3])
+  sweep = "Q{low.x} {low.y + 14} {low.x + 34} {low.y - 16}"
+  var creases = ""
+  for fold in 0..7 {
+    from = @at(38 + fold * 6, -105)
+    creases += "M{from.x} {from.y}Q{150 - fold * 12} {from.y - 10} {176 - fold * 19} -400"
+  }
+
+  group("embrace", [
+    path(
+      "plastic bold",
+      "{curve(wrapped)}{sweep}" + "Q186 -200 186 -400H52Q50 {top.y - 24} {top.x} {top.y}z",
+    ),
+    path("fine", creases),
+    path("band", "M{end.x} {end.y}{sweep}l8 -24Q{high.x} {high.y + 14} {end.x - 4} {high.y}z"),
+  ])
+}
+
+// Where the Hem meets a leg that embraces it.
+pub fn shin(look: Look, heel: Point) -> Point {
+  Point { x: heel.x, y: heel.y + build(look).section(hem_level).y }
+}
+
+// One of the lesser pair of feet, which comes down from the steam and bunches the Hem in its toes.
+pub fn lesser_foot(side: Side, hem: Point) -> Html {
+  fingers = List.filled_by(
+    4,
+    at => path("skin toe", "M{at * 8 - 16} -8v{17 - (at * 2 - 3).abs()}a4 4 0 0 0 8 0V-8"),
+  )
+  svg.placed("grip fair", "translate({hem.x} {hem.y}) scale({outward(side)} 1)", [
+    path("band", "M-34 -17L-8 -6H8L34 -17V12L20 24L0 17L-20 24L-34 12z"),
+    path("fine", "M-34 -6L-16 2M34 -6L16 2M-20 24l9 -14M20 24l-9 -14"),
+    path(
+      "skin",
+      "M-52 -110Q-36 -56 -15 -36q-4 7 -3 12q-13 6 -11 19q6 5 13 -5V-6H16q4 -20 -4 -36Q6 -76 -14 -116z",
+    ),
+    path("fine", "M-15 -36q14 2 27 -6"),
+    Html.join(fingers),
+  ])
+}
+
 // The legs face the reader, so the left one is on the reader's right.
 pub table outward(side: Side) -> Int {
   :left  => 1
   :right => -1
 }
 
-pub fn leg(pair: Pair, side: Side, heel: Point) -> Html {
+fn tone(marks: [Mark], side: Side) -> Str {
+  if marks.has(:wasted(side)) { "pale" } else if marks.has(:tanned) { "tanned" } else { "fair" }
+}
+
+pub fn leg(pair: Pair, side: Side, heel: Point, is_embraced: Bool) -> Html {
   (look, marks) = (pair.legs.look, pair.legs.marks)
   shape = marked(build(look), marks, side)
-  tone = if marks.has(:wasted(side)) {
-    "pale"
-  } else if marks.has(:tanned) {
-    "tanned"
-  } else {
-    "fair"
-  }
-
-  parts = [path("skin", shape.outline()), shape.shading(), shape.toes(marks.has(:painted))][..]
+  is_robed = marks.has(:bagged(side))
+  var parts = [path("skin", shape.outline()), shape.shading()][..]
     + shape.features(look, side == pair.distinguished)
     + shape.blemishes(marks)
+  parts.push(if is_robed { shape.robe() } else { shape.toes(marks.has(:painted)) })
+  if is_embraced { parts.push(shape.embrace()) }
   place = "translate({heel.x} {heel.y}) scale({outward(side)} 1)"
-  svg.placed("leg {side.name} {tone}", place, parts)
+  svg.placed("leg {side.name} {tone(marks, side)}", place, parts)
 }

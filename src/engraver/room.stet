@@ -111,7 +111,7 @@ const ceiling = 112
 pub fn steam(center: Int, knee: Int) -> Html {
   var billows = bank(22, 790, ceiling) + bank(1, 790, ceiling - 44)
   for y in 0..knee - ceiling by 40 {
-    reach = 105 + y / 60 % 2 * 21
+    reach = if y <= 40 { 105 } else { 63 + y / 80 % 2 * 21 }
     billows += bank(center - reach, center + reach, knee - y)
   }
 

@@ -41,6 +41,9 @@ text { fill: #2b2118; font-family: Georgia, "Times New Roman", "Liberation Serif
 .scar { stroke: #9c3b36; stroke-width: 2.6 }
 .design { fill: #2b57a8; stroke: #2b57a8; stroke-width: 1 }
 .veins { stroke: #4a6db0; stroke-width: 1.6 }
+.embrace .plastic { fill-opacity: .55 }
+.bag { fill: #eef5f0 }
+.bands { stroke: #b0602e; stroke-width: 4 }
 .green { color: #4f9a5c }
 .white { color: #fff }
 .blue { color: #4479c2 }
