@@ -64,6 +64,23 @@ pub fn first_cling(instants: [Instant], rig: Rig) -> Size? {
   none
 }
 
+// How far out the hem is in each second, if nothing catches it.
+pub fn reaches(instants: [Instant], rig: Rig) -> List<Millimeters> {
+  claim result.size == instants.size
+  claim every at, reach in result { reach == hem_after(instants[..at + 1], rig).reach }
+
+  var hem = Hem {}, path = List<Millimeters>()
+  for at, now in instants {
+    invariant hem == hem_after(instants[..at], rig) and path.size == at
+    invariant every past, reach in path { reach == hem_after(instants[..past + 1], rig).reach }
+
+    hem = hem.swung(now.push, rig)
+    path.push(hem.reach)
+  }
+
+  path
+}
+
 pub spec fn is_as_firm(firm: Rig, slack: Rig) -> Bool {
   firm.hold >= slack.hold and firm.give <= slack.give and firm.setback >= slack.setback
 }

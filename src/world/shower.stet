@@ -176,6 +176,49 @@ pub fn Shower.run(self) -> Outcome {
   scene(@conditions, @stance, @seed).play(@defenses, @stance.jumpiness)
 }
 
+pub data Contact { start: Size, seconds: Size }
+
+// A shower second by second. `hem` and `leg` are in millimeters from the tub's wall, and the hem is
+// too dry to stick for the first `dry_seconds`.
+pub data Course { hem: List<Int>, leg: List<Int>, contacts: List<Contact>, dry_seconds: Size }
+
+fn Scene.follow(self, planned: Defenses) -> Course {
+  claim result.contacts.size == clings_under(planned, @instants).size
+  claim every n, cling in clings_under(planned, @instants) { result.contacts[n].start == cling.at }
+
+  spec every_cling = clings_under(planned, @instants)
+  later = planned.without(:bottle).rig()
+  var rig = planned.rig(), contacts = List<Contact>(), from = 0
+  leg = @instants.map(now => now.gap + rig.setback)
+  var path = List.filled(leg.size, 0)  // While the bather holds it off, it's against the wall.
+  while from < @instants.size {
+    invariant every_cling[contacts.size..] == clings(@instants, from, rig, later)
+    invariant every n, contact in contacts { contact.start == every_cling[n].at }
+
+    cling = hem.first_cling(@instants[from..], rig)
+    at = if cling is some(wait) { from + wait } else { @instants.size }
+    for second, reach in hem.reaches(@instants[from..at], rig) { path[from + second] = reach }
+    if cling is none { break }
+
+    seconds = seconds_to_peel(@instants[at..])
+    for second in at..at + seconds { path[second] = leg[second] }
+    contacts.push(Contact { start: at, seconds })
+    (from, rig) = (at + seconds + wary_seconds, later)
+  }
+
+  dry_seconds = @instants.count(now => now.wetness < hem.sticking_wetness)
+  Course { hem: path, leg, contacts, dry_seconds }
+}
+
+pub fn Shower.course(self) -> Course {
+  // There's a contact for each of the shower's embraces, in the second in which the hem stuck.
+  spec stuck = clings_under(@defenses, scene(@conditions, @stance, @seed).instants)
+  claim if @run() returns outcome { result.contacts.size == outcome.embraces.size }
+  claim every n, cling in stuck { result.contacts[n].start == cling.at }
+
+  scene(@conditions, @stance, @seed).follow(@defenses)
+}
+
 pub fn Shower.has_contact(self) -> Bool { not @run().embraces.is_empty() }
 
 pub fn Shower.without(self, remedy: sights.Remedy) -> Shower {

@@ -69,3 +69,16 @@ test reply {
   22, 10, 60 => :kicked
   18, 20, 60 => :shouted
 }
+
+test "a shower's course has the wet hem at the leg just while it's embraced" (taken: Shower) {
+  (course, embraces) = (taken.course(), taken.run().embraces)
+  expect course.hem.size == taken.conditions.seconds and course.leg.size == course.hem.size
+  expect course.contacts.map(contact => contact.seconds) == embraces.map(each => each.seconds)
+  for second, reach in course.hem {
+    if course.contacts.any(contact => 0 <= second - contact.start < contact.seconds) {
+      expect reach == course.leg[second] and second >= course.dry_seconds
+    } else if second >= course.dry_seconds and taken.stance.bagged is none {
+      expect reach < course.leg[second]
+    }
+  }
+}
