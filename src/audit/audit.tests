@@ -1,6 +1,7 @@
 // Checks what a printed book says against what happened.
 import /src/edition
 import ./embraces
+import ./figures
 import ./hindsight
 import ./notes
 import ./people
@@ -23,8 +24,9 @@ fn check_book(seed: u64) {
   hindsight.check_hindsight(audit)
   notes.check_notes(audit)
 
-  files = edition.illustrated(audit.chapters)
+  files = edition.illustrated(audit.chapters, audit.decade)
   plates.check_plates(audit, files)
+  figures.check_figures(audit, files)
 }
 
 test "any bathroom's book says what happened" (seed: u64) {

@@ -41,6 +41,17 @@ pub fn View.all(self, class: Str) -> List<Element> {
   @elements.filter(each => own_classes(each.tag).has(class))
 }
 
+// What's inside each group of this class.
+pub fn View.groups(self, class: Str) -> List<View> {
+  var views = List<View>()
+  for each in @elements.filter(each => each.classes.has(class)) {
+    if own_classes(each.tag).has(class) { views.push(View { elements: [] }) }
+    views[views.size - 1].elements.push(each)
+  }
+
+  views
+}
+
 pub fn View.texts(self, class: Str) -> List<Text> { @all(class).map(each => each.text) }
 
 pub fn View.description(self) -> Text {

@@ -15,7 +15,7 @@ pub type Editor {
 
 pub fn Editor.new(decade: Decade) -> Editor { Editor { decade } }
 
-fn date(day: Int) -> Text {
+pub fn date(day: Int) -> Text {
   when = calendar.date(day)
   "{time.month_names[when.month - 1]} {when.day}"
 }
