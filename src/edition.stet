@@ -20,7 +20,7 @@ pub fn illustrated(chapters: [Chapter], decade: Decade) -> List<File> {
     }
   }
 
-  files
+  files + [File { name: "figure-2.svg", contents: figures.years(decade).source }]
 }
 
 // This lives the decade for itself, so nothing that it does can change the printed book.

@@ -48,13 +48,16 @@ fn check_run(run: View, taken: Shower) {
   }
 }
 
+fn window_shut(take taken: Shower) -> Shower {
+  taken.conditions.window_cm = 0
+  taken
+}
+
 fn check_first_embrace(audit: Audit, view: View) {
   first = audit.showers.first_where(each => each.bathing.outcome.embraces.size > 0)
     else panic("every decade has one")
   taken = first.bathing.shower
-  var shut = copy taken
-  shut.conditions.window_cm = 0
-
+  shut = window_shut(taken)
   runs = view.groups("run")
   expect runs.size == if shut == taken { 1 } else { 2 }
   check_run(runs[0], taken)
@@ -71,8 +74,56 @@ fn check_first_embrace(audit: Audit, view: View) {
   expect view.description().contains("window shut: no embrace") == is_window_blamed
 }
 
+// Returns the numbers that are printed beside one kind of bar.
+fn check_bars(view: View, class: Str) -> List<Int> {
+  scale = Axis.new(view.all("across"), "x")
+  bars = view.groups(class).filter(each => not each.all("bar").is_empty())
+  var counts = List<Int>()
+  for at, each in bars {
+    (drawn, year) = (each.all("bar")[0], view.all("year")[at])
+    count = each.texts("count")[0].to_int() else panic("a count is a number")
+    expect scale.has_at(drawn.number("x") + drawn.number("width"), count)
+    expect year.text == "{at + 1}" and 0 <= year.number("y") - drawn.number("y") <= 33
+    counts.push(count)
+  }
+
+  counts
+}
+
+fn check_years(audit: Audit, view: View) {
+  (touched, if_shut) = (check_bars(view, "touched"), check_bars(view, "if-shut"))
+  expect touched.size == 10 and if_shut.size == 10
+  for year in 1..=10 {
+    showers = audit.showers_in_year(year)
+    expect touched[year - 1] == record.contacts_in(showers)
+    expect if_shut[year - 1] == showers.count(each => {
+      taken = each.bathing.shower
+      is_open = taken.conditions.window_cm > 0
+      if is_open {
+        window_shut(taken).has_contact()
+      } else {
+        each.bathing.outcome.embraces.size > 0
+      }
+    })
+
+    row = "Year {year}: {touched[year - 1]} and {if_shut[year - 1]}."
+    expect view.description().contains(row)
+  }
+
+  last_note = audit.printed.filter_map(each => each.note).last() else ""
+  totals = [touched.sum().with_commas(), if_shut.sum().with_commas()]
+  expect last_note.contains("contact in {totals[0]} of")
+  expect last_note.contains("would have been {totals[1]}.")
+  expect view.texts("meaning")
+    == ["As it happened: {totals[0]} in all", "With the window shut: {totals[1]} in all"]
+}
+
 pub fn check_figures(audit: Audit, files: [edition.File]) {
   shower = View.new(saved(files, "figure-1.svg"))
   shower.check_words()
   check_first_embrace(audit, shower)
+
+  years = View.new(saved(files, "figure-2.svg"))
+  years.check_words()
+  check_years(audit, years)
 }

@@ -66,3 +66,13 @@ pub fn blame(taken: Shower) -> Cause? {
 
   Cause.all.first_where(cause => not but_for(taken, cause).has_contact())
 }
+
+// How many showers had contact, and how many would have with the window shut.
+pub data Contacts { touched: Int, if_shut: Int }
+
+pub fn contacts(showers: [bathroom.Bathing]) -> Contacts {
+  Contacts {
+    touched: showers.count(bathing => not bathing.outcome.embraces.is_empty()),
+    if_shut: showers.count(bathing => but_for(bathing.shower, :window).has_contact()),
+  }
+}

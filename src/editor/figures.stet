@@ -148,6 +148,47 @@ pub fn first_embrace(decade: Decade, day: Int, place: Int) -> Picture {
   figure(1, "The first embrace, {date}", description, 140 + runs.size * run_height, key[..] + plots)
 }
 
+fn bar(class: Str, showers: Int, y: Int, scale: Scale) -> Html {
+  group(class, [
+    rect("bar", left, y, scale.x(showers) - left, 24),
+    words("{showers}", scale.x(showers) + 8, y + 20, 22, "count", :start),
+  ])
+}
+
+const year_height = 66
+
+// Figure 2.
+pub fn years(decade: Decade) -> Picture {
+  counts = List.filled_by(calendar.years, at => {
+    days = decade.days[calendar.first_day(at + 1)..calendar.first_day(at + 2)]
+    causes.contacts(days.flat_map(day => day.bathings))
+  })
+
+  // The longest bar leaves room for its number.
+  longest = counts.map(count => max(count.touched, count.if_shut)).max() else 0
+  scale = Scale.holding(longest * 21 / 20)
+  (top, bottom) = (176, 176 + counts.size * year_height)
+  touched = counts.sum(count => count.touched).with_commas()
+  if_shut = counts.sum(count => count.if_shut).with_commas()
+  var parts: List<Html> = [
+    legend(24, 84, rect("touched", 0, -10, 32, 20), "As it happened: {touched} in all"),
+    legend(24, 118, rect("if-shut", 0, -10, 32, 20), "With the window shut: {if_shut} in all"),
+    words("Year of the annals (March to February)", 24, 162, 22, "axis-title", :start),
+  ]
+  var rows = List<Text>()
+  for at, count in counts {
+    y = top + at * year_height + 6
+    parts.push(words("{at + 1}", left - 14, y + 33, 22, "year", :end))
+    parts += [bar("touched", count.touched, y, scale), bar("if-shut", count.if_shut, y + 26, scale)]
+    rows.push("Year {at + 1}: {count.touched} and {count.if_shut}.")
+  }
+
+  parts.push(axes(scale, top, bottom, "Showers with contact (number of showers)"))
+  description = "A bar chart of the showers with contact in each year, and how many there would "
+    + "have been with the window shut. {rows.join(" ")} In all: {touched} and {if_shut}."
+  figure(2, "Showers with contact, by year", description, bottom + 86, parts)
+}
+
 test "a scale is round, and no finer than eight steps" {
   expect [0, 80, 81, 390, 650, 801]
       .map(largest => Scale.holding(largest))

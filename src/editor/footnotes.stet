@@ -176,8 +176,7 @@ table species(hue: Hue) -> Str {
 
 fn Editor.summary(self) -> Text {
   showers = @bathings(0, calendar.days)
-  touched = showers.count(bathing => not bathing.outcome.embraces.is_empty())
-  if_shut = showers.count(bathing => causes.but_for(bathing.shower, :window).has_contact())
+  causes.Contacts { touched, if_shut } = causes.contacts(showers)
   "There was contact in {touched.with_commas()} of {showers.size.with_commas()} showers. With the "
     + "window shut, the figure would have been {if_shut.with_commas()}. This was not tried."
 }
