@@ -40,13 +40,26 @@ pub proof fn the_curtain_writes_only_what_it_felt(a: Decade, b: Decade, seed: u6
   prove every at, day in a.days { witness.sighting(day) == witness.sighting(b.days[at]) }
 }
 
-// Only the editor is shown the decade.
+// The footnotes in order, one for each passage that has a subject. Only the editor is shown the
+// decade.
+pub fn editors_notes(chapters: [Chapter], decade: Decade) -> List<Text> {
+  var editor = Editor.new(decade), written = List<Text>()
+  for passage in chapters.flat_map(chapter => chapter.passages) {
+    subject = passage.subject else continue
+    written.push(editor.note(written.size + 1, passage.day, subject))
+  }
+
+  written
+}
+
+pub const title = "ANNALS OF THE SHOWER CURTAIN"
+pub const byline = "Written by itself, with notes by another hand"
+
+pub fn imprint(seed: u64) -> Text { "Bathroom no. {seed}" }
+
 pub fn annotated(chapters: [Chapter], decade: Decade, seed: u64) -> Text {
-  var editor = Editor.new(decade), notes = 0
-  var page = centered("ANNALS OF THE SHOWER CURTAIN")
-    + "\n"
-    + centered("Written by itself, with notes by another hand")
-    + centered("Bathroom no. {seed}")
+  written = editors_notes(chapters, decade)
+  var page = centered(title) + "\n" + centered(byline) + centered(imprint(seed)), number = 0
   for chapter in chapters {
     if chapter.age is some(age) {
       page += "\n\n{centered("* * *")}\n{centered(age.upper_ascii())}"
@@ -54,10 +67,10 @@ pub fn annotated(chapters: [Chapter], decade: Decade, seed: u64) -> Text {
 
     page += "\n\n{chapter.title}\n{"-".repeat(chapter.title.char_count())}\n"
     for passage in chapter.passages {
-      if passage.subject is some(subject) {
-        notes += 1
-        page += "\n{paragraph("{passage.text}[{notes}]")}"
-        page += "\n{footnote(notes, editor.note(notes, passage.day, subject))}"
+      if passage.subject is not none {
+        number += 1
+        page += "\n{paragraph("{passage.text}[{number}]")}"
+        page += "\n{footnote(number, written[number - 1])}"
       } else {
         page += "\n{paragraph(passage.text)}"
       }

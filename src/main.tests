@@ -28,9 +28,10 @@ test "pictures are saved in a new folder, the same each time, and don't change t
   with_tool(() => {
     expect run_command("--seed 3 --plates new/pictures") == run_command("--seed 3")
     expect run_command("--seed 3 --plates again -o again/annals.txt") == CommandResult {}
-    for number in 1..=8 {
-      plate = read_file("new/pictures/plate-{number}.svg")
-      expect plate is not none and plate == read_file("again/plate-{number}.svg")
+    plates = List.filled_by(8, at => "plate-{at + 1}.svg")
+    for name in plates + ["figure-1.svg", "figure-2.svg", "annals.html"] {
+      file = read_file("new/pictures/{name}")
+      expect file is not none and file == read_file("again/{name}")
     }
   })
 }

@@ -4,6 +4,7 @@ import ./embraces
 import ./figures
 import ./hindsight
 import ./notes
+import ./pages
 import ./people
 import ./plates
 import ./reckonings
@@ -24,9 +25,10 @@ fn check_book(seed: u64) {
   hindsight.check_hindsight(audit)
   notes.check_notes(audit)
 
-  files = edition.illustrated(audit.chapters, audit.decade)
+  files = edition.illustrated(audit.chapters, audit.decade, seed)
   plates.check_plates(audit, files)
   figures.check_figures(audit, files)
+  pages.check_page(audit, files)
 }
 
 test "any bathroom's book says what happened" (seed: u64) {

@@ -19,6 +19,7 @@ pub data Audit {
   showers: List<Dated>,
   chapters: List<Chapter>,
   printed: List<Printed>,
+  page: Text,
 }
 
 pub fn date_of(day: Int) -> time.Date {
@@ -69,13 +70,14 @@ pub fn Audit.new(seed: u64) -> Audit { Audit.worded(bathroom.simulate_decade(see
 // This seed only chooses the wordings.
 pub fn Audit.worded(take decade: Decade, seed: u64) -> Audit {
   chapters = book.history(decade, seed)
-  printed = read_back(book.annotated(chapters, decade, seed), chapters)
+  page = book.annotated(chapters, decade, seed)
+  printed = read_back(page, chapters)
   var showers = List<Dated>()
   for day, record in decade.days {
     for bathing in record.bathings { showers.push(Dated { day, bathing }) }
   }
 
-  Audit { decade, showers, chapters, printed }
+  Audit { decade, showers, chapters, printed, page }
 }
 
 pub fn Audit.saying(self, phrase: Str) -> List<Printed> {
