@@ -1,5 +1,6 @@
 import /src/curtain/entries
 import /src/world/diary { Diary }
+import ./edition
 
 test "a footnote hangs under its number" {
   expect footnote(12, "word ".repeat(14)) == "    [12] {"word ".repeat(12)}word\n         word\n"
@@ -133,6 +134,16 @@ test "what the curtain couldn't have witnessed changes nothing on the page but t
   (page, other_page) = (compose(seed), annotated(history(other, seed), other, seed))
   expect without_footnotes(page) == without_footnotes(other_page)
   expect page != other_page
+}
+
+test "what the curtain couldn't have witnessed changes no plate" {
+  decade = bathroom.simulate_decade(1)
+  plates = [decade, disguised(decade)].map(lived => {
+    files = edition.illustrated(history(lived, 1), lived, 1)
+    files.filter(file => file.name.starts_with("plate-"))
+  })
+
+  expect plates[0].size == 8 and plates[0] == plates[1]
 }
 
 // The curtain is handed the seed that made the household, so it mustn't learn anything from it.

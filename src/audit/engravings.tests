@@ -38,7 +38,7 @@ fn placed_at(group: Element) -> Int {
 }
 
 // The leg that a reader would take this label to name, which is the one that it lies nearest to.
-fn leg_labeled(view: View, name: Str) -> Element {
+pub fn leg_labeled(view: View, name: Str) -> Element {
   label = view.all("name").first_where(each => each.text.lower_ascii() == name.lower_ascii())
     else panic("no label has that name")
   view.all("leg").min_by(leg => (placed_at(leg) - label.number("x")).abs())
