@@ -158,3 +158,16 @@ test "the embrace and the robe are each on the leg that's named" {
   check_drawn(Plate { ..with_legs(look), embraced: side })
   check_drawn(with_legs(look, [:bagged(side)]))
 }
+
+// How far an outline reaches toward the toes. Its numbers are all pairs of x and y.
+fn reach_of(outline: Element) -> Int {
+  numbers = (outline.tag.get("d") else "").split_in(ascii_set("MC ")).filter_map(n => n.to_int())
+  numbers.chunks(2).map(point => point[0]).max() else panic("an outline has points")
+}
+
+test "no foot comes out through the robe" {
+  view = View.new(engraving.engrave(with_legs(each(drawn_looks()), [:bagged(:left)]), 1).source)
+  robed = view.groups("leg").first_where(leg => not leg.all("robe").is_empty())
+    else panic("one leg is robed")
+  expect reach_of(robed.all("skin")[0]) < reach_of(robed.all("bag")[0])
+}

@@ -29,6 +29,7 @@ pub table build(look: Look) -> Build {
 fn marked(usual: Build, marks: [Mark], side: Side) -> Build {
   var shape = usual
   if marks.has(:swollen) { shape.ankle += 10 }
+  if marks.has(:bagged(side)) { shape.foot = 56 }  // It's drawn in, to fit the robe.
   if marks.has(:wasted(side)) {
     (shape.calf, shape.ankle) = (usual.knee - 4, usual.ankle - 3)
   }
