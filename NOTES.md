@@ -2,7 +2,7 @@
 
 ## Open questions
 - Is a gift's comparison ("of as many after, twelve") a tally that opens in the Long Silence? It's
-  taken to be one when the gift is told inside the Silence, as in about 1 book in 50 (seed 179). In
+  taken to be one when the gift is told inside the Silence, as in about 1 book in 80 (seed 179). In
   about 1 book in 8 the gift is told first, and the Silence begins "on the same day" (seed 5). Those
   books are left as they were, and so is the reckoning of a year that opens in the Silence, which
   is printed after its end.
@@ -65,3 +65,5 @@
 - Mildew is drawn once it covers a tenth of the Hem, which is when the curtain notices it.
 - The plates face the legs, so a left leg is on the reader's right.
 - In figure 1, a hem that's still too dry to stick can swing past the leg without an embrace.
+- A scar or a blue design is on the left leg, unless a left leg is the one that's robed.
+- If one of the eleven files is a symbolic link, the link is replaced, and not what it leads to.
