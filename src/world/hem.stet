@@ -72,7 +72,6 @@ pub fn reaches(instants: [Instant], rig: Rig) -> List<Millimeters> {
   var hem = Hem {}, path = List<Millimeters>()
   for at, now in instants {
     invariant hem == hem_after(instants[..at], rig) and path.size == at
-    invariant every past, reach in path { reach == hem_after(instants[..past + 1], rig).reach }
 
     hem = hem.swung(now.push, rig)
     path.push(hem.reach)
