@@ -1,11 +1,11 @@
 # Notes
 
 ## Open questions
-- Is a gift's comparison ("of as many after, twelve") a tally that opens in the Long Silence? It's
-  taken to be one when the gift is told inside the Silence, as in about 1 book in 80 (seed 179). In
-  about 1 book in 8 the gift is told first, and the Silence begins "on the same day" (seed 5). Those
-  books are left as they were, and so is the reckoning of a year that opens in the Silence, which
-  is printed after its end.
+- What should a footnote say in a year by itself, if in the book it only refers to another year's
+  note? The ticket keeps each footnote but numbers them from 1, so "See note 2." (seed 3, year 3)
+  would point to the wrong note, or to none, against rule 6. It's taken to say what the reference
+  meant, here "The window." The other choice is "See note 2 of the whole book.", which a friend
+  who is sent one year couldn't follow.
 
 ## Rules that must always hold
 1. Every embrace comes from the air and the water: the hem was pushed as far as a bare leg, and was
@@ -36,12 +36,21 @@
 16. In a picture, nothing is cut off and no words overlap.
 17. `--plates` replaces its eleven files, and touches nothing else. If they can't be saved, no book
     is printed or saved.
+18. The curtain's words for a year by itself are exactly those of the whole book for that seed.
+    `--year` changes nothing in a book that's made without it.
+19. A footnote only refers to notes that are printed with it, by the numbers that they have there.
 
 ## Other rules
 - The chronicle needs no sound.
 - The decade runs from March 1, 2014 to February 29, 2024, and a year runs from spring to winter.
 - Every household thinks of standing back first. The order of the other four depends on the seed.
 - A footnote is printed under its paragraph. One that would repeat an earlier note refers to it.
+- In a year by itself, each paragraph has the footnote that it has in the book, apart from
+  references. One to a note of that year is renumbered, and "See notes" lists only that year's. If
+  none is left, "As note" gives way to that note's words, and "See note" to "The window.", since
+  the other note's date and figures are another shower's. A repeat of those words refers to them.
+- A gift's comparison ("of as many after, twelve") is a tally that opens in the Long Silence only
+  when the gift is told inside the Silence. A year's reckoning never is.
 - The suspects for an embrace are tried in this order: the window, the door, standing on one leg, a
   new showerhead, hot water, warm air. The first whose absence would have prevented it is blamed.
 - A cause is judged for the whole shower. If the window was open and no one suspect is to blame,
@@ -63,6 +72,8 @@
 - A plate of a Rain shows the Hem as it was rigged for that Rain. So the tower and the Fortress are
   missing if the bather didn't bother with them that day, and from the two plates that have no Rain.
 - Mildew is drawn once it covers a tenth of the Hem, which is when the curtain notices it.
+- The Pretender's whales show through its packet, in the plate and in its description.
+- In annals.html, a footnote's mark stays on the same line as the word before it.
 - The plates face the legs, so a left leg is on the reader's right.
 - In figure 1, a hem that's still too dry to stick can swing past the leg without an embrace.
 - A scar or a blue design is on the left leg, unless a left leg is the one that's robed.
