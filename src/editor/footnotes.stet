@@ -9,11 +9,18 @@ import ./causes
 
 pub type Editor {
   decade: read Decade,
-  window_notes: List<Int> = [],
+  window_notes: List<Int?> = [],  // Their numbers, or none for those that the reader doesn't have.
   numbers: Map<Text, Int> = Map(),
 }
 
 pub fn Editor.new(decade: Decade) -> Editor { Editor { decade } }
+
+// The notes that follow are printed without those written so far, and so can't refer to them. The
+// editor is still as tired of the window.
+pub fn Editor.start_excerpt(edit self) {
+  for edit number in @window_notes { number = none }
+  @numbers.clear()
+}
 
 pub fn date(day: Int) -> Text {
   when = calendar.date(day)
@@ -29,6 +36,16 @@ fn Editor.bathings(self, start: Int, end: Int) -> List<Bathing> {
 // The window stands open on these days, whether or not anybody is showering.
 fn Editor.is_painting(self, day: Int) -> Bool { @decade.home.diary.on(day) == :painting }
 
+// Blames the window by referring to the notes that did. They can't be quoted if the reader has none
+// of them, because their dates and figures are those of other showers.
+fn see(window_notes: [Int?]) -> Text {
+  match window_notes.filter_map(note => note).map(number => "{number}") {
+    [] => "The window."
+    [only] => "See note {only}."
+    several => "See notes {several[..several.size - 1].join(", ")} and {several[several.size - 1]}."
+  }
+}
+
 // The editor tires of the window as the book goes on.
 fn Editor.window(edit self, number: Int, day: Int, bathing: Bathing) -> Text {
   conditions = bathing.shower.conditions
@@ -41,16 +58,15 @@ fn Editor.window(edit self, number: Int, day: Int, bathing: Bathing) -> Text {
     3 => "{@name(bathing)} had opened the window to let the steam out."
     4 => "The window."
     5 => "Wind of {wind}. The window was open."
-    6 => "See note {@window_notes[0]}."
+    6 => see(@window_notes[..1])
     7 => "The editor has repeated this shower with the window shut. Nothing happens."
     8 => "The window again ({open})."
     9 => "{date(day)}. {@name(bathing)}, the window, and a wind of {wind}."
     10 => "Window."
-    11 =>
-      "See notes {@window_notes[0]}, {@window_notes[1]}, {@window_notes[2]} and {@window_notes[3]}."
+    11 => see(@window_notes[..4])
     12 => "The editor has looked for some other cause. It was the window."
     13 => "The window has a latch, which works."
-    14 => "As note {@window_notes[9]}."
+    14 => "Window."  // `note` makes this a reference to the tenth, if the reader has that.
     15 => "Open {open}."
     else => "The window, {open}."
   }
@@ -244,3 +260,17 @@ test "a note that would repeat another refers to it" {
   expect editor.note(4, 0, :vacation) == "The sea."
   expect editor.note(9, 0, :vacation) == "As note 4."
 }
+
+test "an excerpt doesn't refer to a note from before it" {
+  decade = bathroom.simulate_decade(1)
+  var editor = Editor.new(decade)
+  _ = editor.note(4, 0, :vacation)
+  editor.start_excerpt()
+  expect editor.note(1, 0, :vacation) == "The sea."
+  expect editor.note(2, 0, :vacation) == "As note 1."
+}
+
+expect see([2, 6, 9, 17]) == "See notes 2, 6, 9 and 17."
+expect see([none, none, 1, 4]) == "See notes 1 and 4."
+expect see([none, none, none, 3]) == "See note 3."
+expect see([none]) == "The window."
