@@ -1,11 +1,14 @@
 // Sets the annals and their footnotes as plain text.
 import unicode/wrapping
 import /src/curtain/annals { Chapter }
+import /src/curtain/calendar
 import /src/editor/footnotes { Editor }
 import /src/world/bathroom { Decade }
 import /src/world/witness
 
 const width = 74
+
+pub type Year = Int where 1 <= it <= calendar.years
 
 fn wrapped(text: Str, columns: Int) -> List<Text> {
   wrapping.at_spaces(text, F64(columns), word => F64(word.char_count()))
@@ -40,10 +43,9 @@ pub proof fn the_curtain_writes_only_what_it_felt(a: Decade, b: Decade, seed: u6
   prove every at, day in a.days { witness.sighting(day) == witness.sighting(b.days[at]) }
 }
 
-// The footnotes in order, one for each passage that has a subject. Only the editor is shown the
-// decade.
-pub fn editors_notes(chapters: [Chapter], decade: Decade) -> List<Text> {
-  var editor = Editor.new(decade), written = List<Text>()
+// The footnotes in order, one for each passage that has a subject.
+fn notes_on(chapters: [Chapter], edit editor: Editor) -> List<Text> {
+  var written = List<Text>()
   for passage in chapters.flat_map(chapter => chapter.passages) {
     subject = passage.subject else continue
     written.push(editor.note(written.size + 1, passage.day, subject))
@@ -52,13 +54,18 @@ pub fn editors_notes(chapters: [Chapter], decade: Decade) -> List<Text> {
   written
 }
 
+// Only the editor is shown the decade.
+pub fn editors_notes(chapters: [Chapter], decade: Decade) -> List<Text> {
+  var editor = Editor.new(decade)
+  notes_on(chapters, edit editor)
+}
+
 pub const title = "ANNALS OF THE SHOWER CURTAIN"
 pub const byline = "Written by itself, with notes by another hand"
 
 pub fn imprint(seed: u64) -> Text { "Bathroom no. {seed}" }
 
-pub fn annotated(chapters: [Chapter], decade: Decade, seed: u64) -> Text {
-  written = editors_notes(chapters, decade)
+fn typeset(chapters: [Chapter], written: [Text], seed: u64) -> Text {
   var page = centered(title) + "\n" + centered(byline) + centered(imprint(seed)), number = 0
   for chapter in chapters {
     if chapter.age is some(age) {
@@ -80,7 +87,27 @@ pub fn annotated(chapters: [Chapter], decade: Decade, seed: u64) -> Text {
   page
 }
 
-pub fn compose(seed: u64) -> Text {
+pub fn annotated(chapters: [Chapter], decade: Decade, seed: u64) -> Text {
+  typeset(chapters, editors_notes(chapters, decade), seed)
+}
+
+// One year by itself. `chapters` is the whole book, which has the preface before the first year.
+pub fn excerpt(chapters: [Chapter], year: Year, decade: Decade, seed: u64) -> Text {
+  // A note's wording depends on the notes before it, so those are written too.
+  var editor = Editor.new(decade)
+  _ = notes_on(chapters[..year], edit editor)
+  editor.start_excerpt()
+
+  alone = [Chapter { ..chapters[year], age: none }]
+  typeset(alone, notes_on(alone, edit editor), seed)
+}
+
+// The whole book, or just one year of it.
+pub fn compose(seed: u64, year: Year? = none) -> Text {
   decade = bathroom.simulate_decade(seed)
-  annotated(history(decade, seed), decade, seed)
+  chapters = history(decade, seed)
+  match year {
+    some(number) => excerpt(chapters, number, decade, seed)
+    none => annotated(chapters, decade, seed)
+  }
 }

@@ -1,4 +1,4 @@
-// annals [--seed N] [-o FILE] [--plates FOLDER]
+// annals [--seed N] [-o FILE] [--year N | --plates FOLDER]
 import cli
 import file_changes { SaveOptions }
 import io
@@ -9,11 +9,12 @@ import ./edition
 data Options {
   seed: u64?,         // which bathroom to simulate (by default, one at random)
   out: cli.File?,     // save the annals here, and don't print them
+  year: book.Year?,   // give only this year of the book
   plates: cli.File?,  // also save the illustrated edition in this folder
-}
+} where year is none or plates is none, "--year can't be used with --plates"
 
 Options is cli.Cli {
-  seed as "-s --seed N", out as "-o --out FILE", plates as "--plates FOLDER"
+  seed as "-s --seed N", out as "-o --out FILE", year as "--year N", plates as "--plates FOLDER"
 }
 
 // No file is replaced until all have been written. A link is replaced and not followed, so that
@@ -47,7 +48,7 @@ fn publish(options: Options) {
     }
   }
 
-  text = book.compose(seed)
+  text = book.compose(seed, options.year)
   io.save_or_print(options.out?.path(), add => add(text))
 }
 

@@ -1,5 +1,5 @@
 // These tests run the real main on a simulated machine.
-import server/scenarios { CommandResult, read_file, run_command, write_file }
+import server/scenarios { CommandResult, read_file, read_file_bytes, run_command, write_file }
 
 fn with_tool(scene: fn()) { scenarios.run(main, autostart: false, scene) }
 
@@ -69,5 +69,43 @@ test "--plates needs a folder" with scenarios {
   with_tool(() => {
     refusal = run_command("--seed 3 --plates")
     expect refusal.exit_code == 2 and refusal.stdout == "" and refusal.stderr.contains("--plates")
+  })
+}
+
+// These are the owner's own texts.
+const second_of_3: [u8] = embed "golden/bathroom-3-year-2.txt"
+const first_of_3: [u8] = embed "golden/bathroom-3-year-1.txt"
+const sixth_of_3: [u8] = embed "golden/bathroom-3-year-6.txt"
+const tenth_of_4: [u8] = embed "golden/bathroom-4-year-10.txt"
+
+test "--year prints one year, with its footnotes numbered from 1" with scenarios {
+  set_time_limit(120s)
+  (options, text) = each(
+    ("--seed 3 --year 2", second_of_3.utf8_lossy()),
+    ("--seed 3 --year 1", first_of_3.utf8_lossy()),
+    ("--seed 3 --year 6", sixth_of_3.utf8_lossy()),
+    ("--seed 4 --year 10", tenth_of_4.utf8_lossy()),
+  )
+  with_tool(() => {
+    expect run_command(options) == CommandResult { stdout: text }
+  })
+}
+
+test "a year can be saved" with scenarios {
+  set_time_limit(120s)
+  with_tool(() => {
+    expect run_command("--seed 3 --year 6 -o year.txt") == CommandResult {}
+    expect read_file_bytes("year.txt") == sixth_of_3
+  })
+}
+
+test "any other year, or one with --plates, is refused, and nothing is printed or saved"
+    with scenarios {
+  year = each("0", "11", "-1", "two", "2.5", "99999999999999999999", "", "2 --plates pictures")
+  out = each("", "-o year.txt")
+  with_tool(() => {
+    refusal = run_command("--seed 3 {out} --year {year}")
+    expect refusal.exit_code == 2 and refusal.stdout == "" and refusal.stderr.contains("--year")
+    expect read_file("year.txt") is none and read_file("pictures/annals.html") is none
   })
 }
