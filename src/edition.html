@@ -8,6 +8,7 @@ h1, h2, .age { font-weight: normal; line-height: 1.25 }
 h1 { font-size: 1.7rem; letter-spacing: .08em }
 h2 { margin-top: 2.5rem; padding-bottom: .3rem; border-bottom: 1px solid; font-size: 1.3rem }
 .age { margin-top: 3rem; font-size: 1.2rem; letter-spacing: .12em }
+.marked { white-space: nowrap }
 sup { line-height: 0 }
 .note { margin: -.4rem 0 1.4rem 1.2rem; color: #5a4a3a; font-size: .95rem }
 figure { margin: 1.75rem -.75rem }

@@ -29,12 +29,18 @@ fn Edition.set_picture(edit self, name: Str, picture: Picture) {
     """)
 }
 
+// A browser may break a line before a bracket, so the mark and the last word are held together.
+fn marked(text: Str, number: Int) -> Html {
+  (before, some(word)) = text.cut_last(' ') else panic("a paragraph has more than one word")
+  "<p>{before} <span class=\"marked\">{word}<sup>[{number}]</sup></span></p>\n"
+}
+
 fn Edition.set_passage(edit self, passage: Passage) {
   if passage.subject is none {
     @blocks.push("<p>{passage.text}</p>\n")
   } else {
     @notes_set += 1
-    @blocks.push("<p>{passage.text}<sup>[{@notes_set}]</sup></p>\n")
+    @blocks.push(marked(passage.text, @notes_set))
     @blocks.push("<p class=\"note\" role=\"note\">[{@notes_set}] {@notes[@notes_set - 1]}</p>\n")
     if @notes_set == @notes.size { @set_picture("figure-2.svg", figures.years(@decade)) }
   }

@@ -27,6 +27,25 @@ fn read_page(files: [edition.File]) -> List<Text> {
   blocks
 }
 
+// What the page keeps on one line.
+fn unbroken(page: Str) -> List<Text> {
+  expect page.contains(".marked \{ white-space: nowrap }")
+  var runs = List<Text>(), is_inside = false
+  for token in html.tokens(page) {
+    match token {
+      :start(tag) if tag.get("class") == "marked" => {
+        runs.push("")
+        is_inside = true
+      }
+      :text(text) if is_inside => runs[runs.size - 1] += text
+      :end("span") => is_inside = false
+      else => {}
+    }
+  }
+
+  runs
+}
+
 pub fn check_page(audit: Audit, files: [edition.File]) {
   expect files.size == 11
   for file in files {
@@ -37,6 +56,10 @@ pub fn check_page(audit: Audit, files: [edition.File]) {
   blocks = read_page(files)
   prose = blocks.filter(block => not block.starts_with("\{")).join(" ")
   expect prose == audit.page.words().filter(word => not word.starts_with("---")).join(" ")
+
+  // Each footnote's mark is kept with its word, and with no more than that.
+  marked = audit.page.words().filter(word => word.ends_with("]") and not word.starts_with("["))
+  expect unbroken(saved(files, "annals.html")) == marked.map(word => copy word)
 
   var plates = 0, notes = 0
   for passage in audit.chapters.flat_map(chapter => chapter.passages) {
