@@ -40,6 +40,12 @@ test "bathroom 41 ends with the Pretender, and no legs" {
   expect last.all("pretender").size == 1 and last.all("leg").is_empty()
 }
 
+test "bathroom 3's Pretender has the whales that its footnote gives it" {
+  files = edition.compose(3)
+  expect saved(files, "annals.html").contains("Polyester, with a pattern of whales")
+  expect plate(files, 8).all("whale").size > 1 and plate(files, 8).description().contains("whales")
+}
+
 test "bathroom 12 has no second run, since its window was shut" {
   expect View.new(saved(edition.compose(12), "figure-1.svg")).groups("run").size == 1
 }

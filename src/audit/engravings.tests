@@ -81,6 +81,9 @@ pub fn check_engraving(source: Str, plate: Plate, number: Int) {
   expect ["basin", "hem", "steam"].all(part => view.all(part).size == 1)
   expect view.all("rain").size == Int(plate.is_raining)
   expect view.all("hole").size == if plate.has_pretender { 12 } else { 0 }
+  expect view.all("whale").size == if plate.has_pretender { 4 } else { 0 }
+  expect view.all("whale").all(whale => whale.classes.has("pretender"))
+  expect view.description().contains("pattern of whales") == plate.has_pretender
   expect view.all("grip").size == if plate.occasion is :taking_hold { 2 } else { 0 }
   check_hem(view, plate)
   check_legs(view, plate)
@@ -108,7 +111,9 @@ test "a caption that takes three lines doesn't run into the date" {
   check_drawn(Plate { ..bare, caption })
 }
 
-test "the Pretender shows its twelve holes" { check_drawn(Plate { ..bare, has_pretender: true }) }
+test "the Pretender shows its twelve holes and its whales" {
+  check_drawn(Plate { ..bare, has_pretender: true })
+}
 
 test "every color that a tower or the mildew can have is in the palette" {
   source = engraving.engrave(bare, 1).source

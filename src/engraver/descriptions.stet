@@ -58,6 +58,7 @@ pub fn of(plate: Plate) -> Text {
   said += of_legs(plate) + [on_the_hem(plate)]
   if plate.has_pretender {
     said.push("Against the wall stands the Pretender, a flat packet with twelve holes and a Hem.")
+    said.push("It has a pattern of whales, in blue.")
   }
 
   said.push("All above the Knee is lost in steam.")

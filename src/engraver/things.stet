@@ -48,9 +48,25 @@ pub fn fortress(corner: Point) -> Html {
   ])
 }
 
-// A flat packet, through whose side can be seen twelve holes and a Hem.
+// A spouting whale, with its flukes in the air. It swims to the left if `facing` is 1, and to the
+// right if it's -1.
+fn whale(x: Int, y: Int, facing: Int) -> Html {
+  placed("whale blue", "translate({x} {y}) scale({facing} 1)", [
+    path(
+      "tint fine",
+      "M-22 2C-22 -11 -6 -12 2 -5Q13 4 14 -6Q8 -8 8 -14Q14 -13 16 -10Q18 -13 24 -13Q24 -7 19 -6"
+        + "C19 6 8 11 -8 11Q-22 11 -22 2z",
+    ),
+    path("enamel fine", "M-22 4Q-10 8 4 10Q-18 14 -22 4z"),
+    circle("enamel fine", -14, 0, 2),
+    path("ripples", "M-11 -10q0 -11 -7 -6M-11 -10q0 -11 7 -6"),
+  ])
+}
+
+// A flat packet, through whose side can be seen twelve holes, a Hem and a pattern of whales.
 pub fn pretender(base: Point) -> Html {
   holes = List.filled_by(12, at => circle("hole paper", at * 9 - 50, -124, 3))
+  whales = [whale(-30, -90, 1), whale(24, -86, 1), whale(-24, -52, -1), whale(30, -48, -1)]
   placed("pretender", "translate({base.x} {base.y}) skewX(-3)", [
     path("enamel", "M-62 0V-164H62V0z"),
     path("paper", "M-14 -149h8a6 6 0 1 1 12 0h8v4h-28z"),
@@ -60,5 +76,6 @@ pub fn pretender(base: Point) -> Html {
     rect("band", -57, -31, 114, 25),
     path("stitches", "M-57 -25h114"),
     path("gleam", "M-46 -56l34 -44M-42 -45l20 -26"),
+    Html.join(whales),
   ])
 }
