@@ -44,3 +44,53 @@ Both are rare, and are in the whole book as well as in the year by itself.
 - **Chromium.** No words overlap or are cut off in 83 editions' pictures. No footnote's mark drops
   in 11 pages, including bathroom 41's, at six widths from 280 to 414 pixels. Bathrooms 3 and 41's
   pictures were looked at, and have their whales.
+
+## January 7, 2027, a second look
+The code hasn't changed since the review above, so its two bugs are still there.
+
+### Bugs
+1. **The legs' attentions are "undiminished" in the Long Silence.** `--seed 22826 --year 6`
+   - **Right:** on September 20, 2019, the first shower ended the Silence, and the second had the
+     first wet seal. So the Silence ends before the anointing is told. A gift that's told inside the
+     Silence has to say that its embraces came after (rule 10 in NOTES.md, and the ticket's answer).
+   - **Printed:** for ninety-three days "no leg sought us". Next the Hem is anointed, and "Their
+     attentions continued undiminished." Only then, "On the same day the Long Silence was ended".
+   - It's in 5 books of 10,000. The others are 20100, 24697, 27482 and 28203, of which the last three
+     say "It did nothing to cool their regard."
+2. **The same is said on the day when the Silence begins.** `--seed 20604 --year 3`
+   - **Right:** the clothespin came on May 29, 2016, the first of sixty days with no embrace. The
+     curtain can't say that the legs went on seeking it (rules 10 and 13). The ticket lets a tally
+     that's told here stay as it is, but this sentence gives no figures, and denies the next one.
+   - **Printed:** "Their attentions continued undiminished." Then, "On the same day there began the
+     Long Silence. For sixty days, and through forty-nine Rains, no leg sought us."
+   - It's in 17 books of 10,000, in one wording or another. Two more are 21349 and 22656.
+3. **The last jewel is worn "to the side", and drawn in the middle.** `--seed 20003 --plates p`
+   - **Right:** the words and the picture agree, since a detail that the curtain adds may contradict
+     nothing (rule 13).
+   - **Printed:** in the sixth spring, "We wore the one that remained somewhat to the side." Plate 6,
+     of that summer, has it at the center of the Hem, exactly between the legs.
+   - A plate has just one jewel in 131 editions of 1,000.
+
+### For the owner to decide
+- Mending bug 1 or 2 changes those books' text. Bug 3 can be mended in the pictures alone.
+- A House of bottles can die twice, since a short reign's end isn't told. In seed 20044 the House of
+  Green "failed" in year 5, and in year 7 Green the Twenty-first "left no heir", with no restoration
+  between. The count is right. It's in about 1 book in 8.
+- The year in which the curtain is left hanging "from eleven rings, and a little crooked" can close
+  with "We hung as before." (`--seed 20009 --year 9`). It's in about 1 book in 7.
+- "All the legs went away together for sixteen days" can be followed by "On the same day the Long
+  Silence was ended by the Left Leg" (`--seed 20838 --year 6`). They really left on the next day.
+- In the record, the partner can tan overnight. In seed 20013 those legs are pale for two weekends
+  after a vacation, and brown on the day they move in. A reader sees only the brown, in plate 4.
+- Ctrl-C in the moment when the files are swapped can leave pictures of two bathrooms in the folder.
+  Of 240 interruptions aimed at the saving, 2 did. Running the command again mends it.
+
+### What else was tried, with no bug found
+- **Seeds 20,000 to 29,999.** None crashed or lacked a gift. The kinds of entry that share a day
+  were listed in pairs, and the doubtful ones read. No footnote blames the bag or the showerhead
+  before it's told of.
+- **1,000 editions.** Every picture is well-formed XML. The plates' descriptions were checked against
+  the paragraphs before them. About 40 plates with unusual legs, and five extremes of figure 1, were
+  looked at in Chromium.
+- **Saving:** nested new folders, `..`, a linked folder, a named pipe, a hard link, private files,
+  the umask, empty and repeated options, and names that aren't UTF-8 or are 255 bytes long.
