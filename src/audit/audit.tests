@@ -1,5 +1,6 @@
 // Checks what a printed book says against what happened.
 import /src/edition
+import ./continuity
 import ./embraces
 import ./figures
 import ./hindsight
@@ -23,6 +24,7 @@ fn check_book(seed: u64) {
   things.check_things(audit)
   titles.check_titles(audit)
   hindsight.check_hindsight(audit)
+  continuity.check_continuity(audit)
   notes.check_notes(audit)
 
   files = edition.illustrated(audit.chapters, audit.decade, seed)
