@@ -23,8 +23,8 @@
    runner is.
 9. No book tells of one embrace as if it were two. An embrace that's memorable for several reasons
    has one paragraph, which gives them all, and one footnote.
-10. No book tells of an embrace during the Long Silence. A tally that opens in the Silence says that
-    its embraces came after it.
+10. No book tells of an embrace during the Long Silence, or says that the legs went on seeking the
+    curtain in it. A tally that opens in the Silence says that its embraces came after it.
 11. A footnote never says outright that somebody fell in love, broke a leg or had a baby.
 12. A footnote may invent prices and domestic asides, if they contradict nothing. The cause of an
     embrace, and every date and figure about the showers, come from the record.
@@ -51,6 +51,9 @@
   the other note's date and figures are another shower's. A repeat of those words refers to them.
 - A gift's comparison ("of as many after, twelve") is a tally that opens in the Long Silence only
   when the gift is told inside the Silence. A year's reckoning never is.
+- A gift that brought no fewer embraces says so without figures ("Their attentions continued
+  undiminished"). That's left out if it's made from the day before the Long Silence begins through
+  the day that it's ended.
 - The suspects for an embrace are tried in this order: the window, the door, standing on one leg, a
   new showerhead, hot water, warm air. The first whose absence would have prevented it is blamed.
 - A cause is judged for the whole shower. If the window was open and no one suspect is to blame,

@@ -11,19 +11,21 @@ const rains_compared = 100
 fn embraced(rains: [Recalled]) -> Int { rains.count(each => not each.rain.embraces.is_empty()) }
 
 // Compares the Rains before a gift with those after it, and draws the wrong conclusion.
-fn consequence(known: Memory, at: Int, edit pen: Quill) -> Text {
+fn consequence(known: Memory, at: Int, edit pen: Quill) -> Text? {
+  day = known.rains[at].day
   span = min(min(at, known.rains.size - at), rains_compared)
   (before, after) = (embraced(known.rains[at - span..at]), embraced(known.rains[at..at + span]))
   if after >= before {
-    return pen.pick("no fewer embraces", [
+    // It's picked even if it's left out, so that the rest of the book keeps its wordings.
+    constancy = pen.pick("no fewer embraces", [
       "Their attentions continued undiminished.",
       "They sought us no less than before, the season being favorable.",
       "It did nothing to cool their regard.",
     ])
+    return if known.is_silent(day) or known.is_silent(day + 1) { none } else { constancy }
   }
 
   // A gift that's made on the first day of the Silence is told before the Silence begins.
-  day = known.rains[at].day
   caveat = if known.silence?.start == day { "" } else { known.caveat(day) }
   figures = "Of the {count(span, "Rain")} before this, {number(before)} had brought an embrace; of "
     + "as many after, {if after == 0 { "none" } else { number(after) + caveat }}."
