@@ -67,3 +67,10 @@ test "a gift in or beside the Silence keeps its footnote, and says nothing of at
   told = Audit.new(seed).only_one_saying(gift)
   expect told.note is not none and not speaks_of_constancy(told.text)
 }
+
+test "the leg puts off the robe before it's embraced, or smooths the Hem, on the same day" {
+  (seed, deed) = each((u64(9722), "overthrew the tower"), (2082, "with its own foot"))
+  audit = Audit.new(seed)
+  (unrobed, done) = (audit.only_one_saying("put off the robe"), audit.only_one_saying(deed))
+  expect audit.printed.filter(each => each.day == done.day) == [unrobed, done]
+}
