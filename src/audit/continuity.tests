@@ -1,7 +1,8 @@
 // Reads a book from front to back with no record beside it, as its reader does, and checks that it
 // doesn't contradict itself.
 import /src/curtain/annals { Passage }
-import /src/curtain/sights { Bottle, Embrace, Legs, Rain, Remedy, Sighting }
+import /src/curtain/sights { Bottle, Embrace, Legs, Mark, Rain, Remedy, Side, Sighting }
+import ./reading { legs_named }
 import ./record { Audit }
 
 const constancy = ["continued undiminished", "no less than before", "cool their regard"]
@@ -23,9 +24,18 @@ fn check_attentions(passages: [Passage]) {
   }
 }
 
+// The robed leg does nothing until it's out of the robe, which is the first thing told of that day.
+fn check_robe(passages: [Passage]) {
+  (start, end) = (position(passages, "before us robed"), position(passages, "by the discipline"))
+  robed = legs_named(passages[start].text)[0]
+  expect not passages[start + 1..end].any(each => legs_named(each.text).has(robed))
+  expect passages[end - 1].day < passages[end].day
+}
+
 pub fn check_continuity(audit: Audit) {
   passages = audit.chapters.flat_map(chapter => chapter.passages)
   check_attentions(passages)
+  check_robe(passages)
 }
 
 // These mistakes are too rare in real decades for the audit's seeds to be sure of meeting them, so
@@ -54,6 +64,42 @@ test "whenever a gift is made, the legs aren't said to seek the curtain in the S
   passages = book_of(days, wording)
   expect passages.count(each => each.subject == :remedy(remedy)) == 1
   check_attentions(passages)
+}
+
+fn days_marked(how_many: Int, take marks: List<Mark>) -> List<Sighting> {
+  List.filled(how_many, Sighting { rains: [Rain { legs: Legs { look: :long, marks } }] })
+}
+
+// Something that's told, from each of the curtain's chronicles.
+type Happening = embrace | breach | anointing | newcomer | mud | first_bath | packet
+
+fn befall(edit today: Sighting, happening: Happening, side: Side) {
+  match happening {
+    :embrace => today.rains[0].embraces.push(Embrace { ..kick, side })
+    :breach => {
+      edit rain = today.rains[0]
+      rain.embraces.push(Embrace { ..kick, side })
+      (rain.bottle, rain.has_bottle_fallen) = (Bottle { color: :red, grams: 400 }, true)
+    }
+    :anointing => today.rains[0].works.push(:wet_seal)
+    :newcomer => today.rains.push(Rain { legs: Legs { look: :stout } })
+    :mud => today.rains[0].legs.marks.push(:muddy)
+    :first_bath => today.calls.push(sights.Call { look: :very_small, deed: :dangled })
+    :packet => today.things.push(:packet)
+  }
+}
+
+test "whatever else happens on the day that the robe comes off is told after that" {
+  side = each(Side.all)
+  var days =
+    days_marked(10, []) + days_marked(42, [:bagged(side)]) + days_marked(9, [:wasted(side)])
+  for happening in [each(Happening.all), each(Happening.all)] {
+    befall(edit days[52], happening, side)
+  }
+
+  passages = book_of(days)
+  expect passages.count(each => each.day == 52) > 1
+  check_robe(passages)
 }
 
 test "a gift in or beside the Silence keeps its footnote, and says nothing of attentions" {
