@@ -150,7 +150,9 @@ fn gather(known: Memory, edit pen: Quill) -> List<Entry> {
   events += alliance.chronicle(known)
   events += realm.chronicle(known, edit pen)
   events += embassies.chronicle(known, events, edit pen)
-  told_once(events).sorted_by(event => event.day)
+
+  // The robe's end opens its day, since the leg was already out of it when it came in.
+  told_once(events).sorted_by(event => (event.day, event.subject != :bag_removed))
 }
 
 // Puts a date in front of each of a year's entries.
