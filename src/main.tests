@@ -78,6 +78,8 @@ const first_of_3: [u8] = embed "golden/bathroom-3-year-1.txt"
 const sixth_of_3: [u8] = embed "golden/bathroom-3-year-6.txt"
 const tenth_of_4: [u8] = embed "golden/bathroom-4-year-10.txt"
 const third_of_9722: [u8] = embed "golden/bathroom-9722-year-3.txt"
+const fourth_of_891: [u8] = embed "golden/bathroom-891-year-4.txt"
+const fifth_of_2371: [u8] = embed "golden/bathroom-2371-year-5.txt"
 
 test "--year prints one year, with its footnotes numbered from 1" with scenarios {
   set_time_limit(120s)
@@ -87,6 +89,8 @@ test "--year prints one year, with its footnotes numbered from 1" with scenarios
     ("--seed 3 --year 6", sixth_of_3.utf8_lossy()),
     ("--seed 4 --year 10", tenth_of_4.utf8_lossy()),
     ("--seed 9722 --year 3", third_of_9722.utf8_lossy()),
+    ("--seed 891 --year 4", fourth_of_891.utf8_lossy()),
+    ("--seed 2371 --year 5", fifth_of_2371.utf8_lossy()),
   )
   with_tool(() => {
     expect run_command(options) == CommandResult { stdout: text }
