@@ -52,3 +52,8 @@ test "a vacation isn't lost in a honeymoon that once began on the day it ended" 
 test "a book with a day that's memorable twice over says what happened" {
   check_book(each(u64(69), 856, 242))
 }
+
+// These are the first trip to the sea and the honeymoon.
+test "a book whose robe is last seen before a journey says what happened" {
+  check_book(each(u64(891), 2371))
+}

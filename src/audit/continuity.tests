@@ -1,7 +1,7 @@
 // Reads a book from front to back with no record beside it, as its reader does, and checks that it
 // doesn't contradict itself.
 import /src/curtain/annals { Passage }
-import /src/curtain/sights { Bottle, Embrace, Legs, Mark, Rain, Remedy, Side, Sighting }
+import /src/curtain/sights { Bottle, Embrace, Legs, Mark, Rain, Remedy, Side, Sighting, Thing }
 import ./reading { legs_named }
 import ./record { Audit }
 
@@ -99,6 +99,35 @@ test "whatever else happens on the day that the robe comes off is told after tha
 
   passages = book_of(days)
   expect passages.count(each => each.day == 52) > 1
+  check_robe(passages)
+}
+
+// Only the first trip to the sea has a paragraph, but any journey would upset the count of days.
+test "a leg comes back without the robe just if it was on a journey since the robe was last seen" {
+  (trace, has_been_to_sea) = (each(Thing.sand, Thing.confetti), each(false, true))
+  (days_missed, days_seen_bare) = (each(0..3), each(0..3))
+  journey = List.filled(7, Sighting {})
+  var days = days_marked(5, [])
+  if has_been_to_sea {
+    days += journey + days_marked(5, [:tanned])
+    days[12].things.push(:sand)
+  }
+
+  days += days_marked(42, [:bagged(:left)]) + List.filled(days_missed, Sighting {})
+  days += days_marked(days_seen_bare, [:wasted(:left)])
+  trace_day = if trace is :sand { days.size + journey.size } else { days.size - 1 }
+  days += journey + days_marked(9, [:wasted(:left), :tanned])
+  days[trace_day].things.push(trace)
+
+  account = if days_seen_bare == 0 {
+    "the Left Leg came back from a journey without the robe, in which we had seen it forty-two "
+      + "days. It was thin, and had been much reduced by the discipline."
+  } else {
+    "the Left Leg put off the robe, having worn it forty-two days. It was thin, and pale, and"
+  }
+
+  passages = book_of(days)
+  expect passages[position(passages, "by the discipline")].text.contains(account)
   check_robe(passages)
 }
 

@@ -68,6 +68,13 @@ fn check_bag(audit: Audit) {
   after = audit.showers_of(injury.role).first_where(each => each.day >= injury.span.end)
   unrobed = audit.told_on(:bag_removed, after?.day) else ""
   expect legs_named(unrobed) == [hurt] and figure_of(unrobed, "day") == 42
+
+  has_traveled = audit.decade.home.diary.episodes.any(episode => {
+    episode.upheaval.is_journey() and injury.span.end <= episode.span.start < (after?.day else 0)
+  })
+
+  expect unrobed.contains("came back from a journey without the robe") == has_traveled
+  expect ["put off the robe", "pale"].all(phrase => unrobed.contains(phrase) != has_traveled)
 }
 
 fn check_marks(audit: Audit) {
