@@ -13,7 +13,7 @@
 2. Every countermeasure really lowers the odds, and none ever brings on an embrace.
 3. People and objects keep consistent histories. Nobody showers while away, the bag stays on the
    same leg for six weeks, a bottle never refills, and a lost magnet stays lost. No book has a leg
-   embraced in its robe.
+   embraced or traveling in its robe.
 4. The curtain never knows anything that it couldn't have witnessed from the knee down.
 5. The curtain never jokes.
 6. A footnote tells the truth. When it blames the window, the same shower with the window shut has
@@ -68,7 +68,9 @@
   the partner's first, or the end of the Long Silence. A year's longest and the other curiosities
   are only told on a day that has no other entry. Two memorable embraces on one day are both told,
   in the order in which they happened. A memorable embrace needn't be called its year's longest.
-- The robe's end is the first paragraph of its day.
+- The robe's end is the first paragraph of its day. If any journey, told or not, came between the
+  last sight of the robe and the next sight of the leg, the leg "came back from a journey without
+  the robe", and isn't called pale.
 - A year is named for the most memorable thing that first happened in it, so no name is used twice.
 - Shampoo bottles are numbered by color, through the whole decade, from the first that the curtain
   saw on its hem.

@@ -34,8 +34,16 @@ fn the_bag(known: Memory, side: Side) -> List<Entry> {
   plate = plates.of_rain(known, first, :robe, caption)
   var events: List<Entry> = [Entry { day: first.day, text: conversion, subject: :bag, plate }]
   if marked(known, :wasted(side)).first() is some(after) {
-    text = "{convert} put off the robe, having worn it {count(days_spanned(rains), "day")}. It was "
-      + "thin, and pale, and had been much reduced by the discipline."
+    worn = count(days_spanned(rains), "day")
+    unseen = absences([rains[rains.size - 1].day, after.day])
+    text = if unseen.any(absence => absence.left(:sand, known) or absence.left(:confetti, known)) {
+      "{convert} came back from a journey without the robe, in which we had seen it {worn}. It was "
+        + "thin, and had been much reduced by the discipline."
+    } else {
+      "{convert} put off the robe, having worn it {worn}. It was thin, and pale, and had been much "
+        + "reduced by the discipline."
+    }
+
     events.push(Entry { day: after.day, text, subject: :bag_removed })
   }
 
