@@ -80,6 +80,7 @@ const tenth_of_4: [u8] = embed "golden/bathroom-4-year-10.txt"
 const third_of_9722: [u8] = embed "golden/bathroom-9722-year-3.txt"
 const fourth_of_891: [u8] = embed "golden/bathroom-891-year-4.txt"
 const fifth_of_2371: [u8] = embed "golden/bathroom-2371-year-5.txt"
+const seventh_of_20044: [u8] = embed "golden/bathroom-20044-year-7.txt"
 
 test "--year prints one year, with its footnotes numbered from 1" with scenarios {
   set_time_limit(120s)
@@ -91,6 +92,7 @@ test "--year prints one year, with its footnotes numbered from 1" with scenarios
     ("--seed 9722 --year 3", third_of_9722.utf8_lossy()),
     ("--seed 891 --year 4", fourth_of_891.utf8_lossy()),
     ("--seed 2371 --year 5", fifth_of_2371.utf8_lossy()),
+    ("--seed 20044 --year 7", seventh_of_20044.utf8_lossy()),
   )
   with_tool(() => {
     expect run_command(options) == CommandResult { stdout: text }
