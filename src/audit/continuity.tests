@@ -1,8 +1,10 @@
 // Reads a book from front to back with no record beside it, as its reader does, and checks that it
 // doesn't contradict itself.
 import /src/curtain/annals { Passage }
-import /src/curtain/sights { Bottle, Embrace, Legs, Mark, Rain, Remedy, Side, Sighting, Thing }
-import ./reading { legs_named }
+import /src/curtain/sights {
+  Bottle, Color, Embrace, Legs, Mark, Rain, Remedy, Side, Sighting, Thing,
+}
+import ./reading { legs_named, words_of }
 import ./record { Audit }
 
 const constancy = ["continued undiminished", "no less than before", "cool their regard"]
@@ -32,10 +34,28 @@ fn check_robe(passages: [Passage]) {
   expect passages[end - 1].day < passages[end].day
 }
 
+// A House that the reader last heard of as fallen can only fall again if the book owns up to its
+// restoration, and it owns up to no other.
+fn check_houses(passages: [Passage]) {
+  var extinct = Set<Text>()
+  for each in passages.filter(each => each.subject is some(:new_brand(_))) {
+    (account, omission) = each.text.lower_ascii().cut_text(" we have omitted to record that ")
+    named = words_of(account).filter(word => Color.from_name(word) is not none)
+    (fallen, risen) = (named[0], named[named.size - 1])
+    expect ["was restored", "came to the hem"].any(rise => account.contains("{risen} {rise}"))
+
+    admission = "the house of {fallen}, after its earlier fall, had been restored."
+    expect omission == if extinct.has(fallen) { some(admission[..]) } else { none }
+    _ = extinct.add(fallen)
+    _ = extinct.swap_remove(risen)
+  }
+}
+
 pub fn check_continuity(audit: Audit) {
   passages = audit.chapters.flat_map(chapter => chapter.passages)
   check_attentions(passages)
   check_robe(passages)
+  check_houses(passages)
 }
 
 // These mistakes are too rare in real decades for the audit's seeds to be sure of meeting them, so
@@ -129,6 +149,21 @@ test "a leg comes back without the robe just if it was on a journey since the ro
   passages = book_of(days)
   expect passages[position(passages, "by the discipline")].text.contains(account)
   check_robe(passages)
+}
+
+// With so few colors, the same House often comes back. Only a long reign's end is told.
+data Reign { color: Int where 0 <= it <= 2, is_long: Bool }
+
+test "no House falls twice with no restoration told, whatever the reigns" (reigns: [Reign; 8]) {
+  var days = List<Sighting>()
+  for reign in reigns {
+    for tower in 0..if reign.is_long { 6 } else { 1 } {
+      bottle = Bottle { color: Color.all[reign.color], grams: 400 + tower }
+      days.push(Sighting { rains: [Rain { ..plain, works: [:bottle], bottle }] })
+    }
+  }
+
+  check_houses(book_of(days))
 }
 
 test "a gift in or beside the Silence keeps its footnote, and says nothing of attentions" {
