@@ -13,7 +13,7 @@
 2. Every countermeasure really lowers the odds, and none ever brings on an embrace.
 3. People and objects keep consistent histories. Nobody showers while away, the bag stays on the
    same leg for six weeks, a bottle never refills, and a lost magnet stays lost. No book has a leg
-   embraced or traveling in its robe.
+   embraced or traveling in its robe, or a House falling twice with no restoration told.
 4. The curtain never knows anything that it couldn't have witnessed from the knee down.
 5. The curtain never jokes.
 6. A footnote tells the truth. When it blames the window, the same shower with the window shut has
@@ -74,6 +74,8 @@
 - A year is named for the most memorable thing that first happened in it, so no name is used twice.
 - Shampoo bottles are numbered by color, through the whole decade, from the first that the curtain
   saw on its hem.
+- When a House falls, and the book last told of it as fallen, the paragraph ends by saying that its
+  restoration was omitted.
 - The child's grabs aren't counted among a year's embraces.
 - The curtain writes at the end of the decade, so an early entry may mention what it saw later.
 - A plate of a Rain shows the Hem as it was rigged for that Rain. So the tower and the Fortress are

@@ -112,7 +112,7 @@ fn House.name(self) -> Text { "the House of {capitalized(@color.name)}" }
 // Only the fall of a long line is worth telling, and only a few of those.
 fn successions(known: Memory, edit pen: Quill) -> List<Entry> {
   line = houses(known)
-  var events = List<Entry>()
+  var events = List<Entry>(), last_told_as_fallen = Set<Color>()
   for at in 1..line.size {
     (fallen, risen) = (line[at - 1], line[at])
     if fallen.towers < 6 or events.size == 3 { continue }
@@ -139,7 +139,16 @@ fn successions(known: Memory, edit pen: Quill) -> List<Entry> {
       ])
     }
 
-    events.push(Entry { day: risen.founded, text, subject: :new_brand(events.size) })
+    // It may have come back in a succession that wasn't worth telling.
+    aftermath: Text? = if last_told_as_fallen.has(fallen.color) {
+      "We have omitted to record that {fallen.name()}, after its earlier fall, had been restored."
+    } else {
+      none
+    }
+
+    _ = last_told_as_fallen.add(fallen.color)
+    _ = last_told_as_fallen.swap_remove(risen.color)
+    events.push(Entry { day: risen.founded, text, subject: :new_brand(events.size), aftermath })
   }
 
   events
