@@ -1,6 +1,6 @@
 // What the owner asked to see in particular bathrooms' pictures.
 import /src/edition
-import ./engravings { leg_labeled }
+import ./engravings { leg_labeled, placed_at }
 import ./viewing { View, saved }
 
 fn plate(files: [edition.File], number: Int) -> View {
@@ -48,4 +48,10 @@ test "bathroom 3's Pretender has the whales that its footnote gives it" {
 
 test "bathroom 12 has no second run, since its window was shut" {
   expect View.new(saved(edition.compose(12), "figure-1.svg")).groups("run").size == 1
+}
+
+test "bathroom 20003 wears its last jewel to the side, and not between the legs" {
+  view = plate(edition.compose(20003), 6)
+  [jewel] = view.all("jewel") else panic("one jewel is left")
+  expect Set.of(view.all("leg").map(leg => placed_at(leg) < placed_at(jewel))).size == 1
 }

@@ -32,7 +32,7 @@ fn check_hem(view: View, plate: Plate) {
 }
 
 // How far from the left a group has been placed, as 475 is in "translate(475 466)".
-fn placed_at(group: Element) -> Int {
+pub fn placed_at(group: Element) -> Int {
   (group.tag.get("transform") else "").trim_prefix("translate(").cut(' ').0.to_int()
     else panic("it wasn't placed")
 }
