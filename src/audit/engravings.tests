@@ -5,16 +5,20 @@ import /src/engraver/engraving
 import ./reading
 import ./viewing { Element, View }
 
+// Where the Hem's left end is, and its length. Each fold is drawn from its left, as "M142 432Q...".
+fn hem_span(view: View) -> (Int, Int) {
+  folds = (view.all("hem")[0].tag.get("d") else "").split('M')
+    .filter_map(fold => { fold.cut(' ').0.to_int() })
+
+  (folds[0], (folds[1] - folds[0]) * folds.size)
+}
+
 // The colonies cover as much of the Hem's length as the mildew does, to within a fiftieth.
 fn check_mildew(view: View, mildew: Mildew?) {
   expect view.all("mildew").map(each => each.classes[1]).first() == mildew?.hue.name
   expect view.description().contains("mildew") == (mildew is not none)
 
-  // Each fold of the Hem is drawn from its left end, as "M142 432Q...".
-  folds = (view.all("hem")[0].tag.get("d") else "").split('M')
-    .filter_map(fold => { fold.cut(' ').0.to_int() })
-
-  length = (folds[1] - folds[0]) * folds.size
+  (_, length) = hem_span(view)
   covered = view.all("colony").sum(colony => colony.number("width"))
   expect (covered * 1000 / length - (mildew?.extent else 0)).abs() <= 20
 }
@@ -26,15 +30,61 @@ fn check_hem(view: View, plate: Plate) {
   if plate.tower is some(color) { expect said.contains("{color.name} tower") }
   expect view.all("jewel").size == plate.jewels
   expect (reading.figure_of(said.replace("round black ", ""), "jewel") else 0) == plate.jewels
+  if plate.jewels == 1 { check_lone_jewel(view) }
   expect view.all("fortress").size == Int(plate.has_fortress)
   expect said.contains("Fortress") == plate.has_fortress
   check_mildew(view, plate.mildew)
 }
 
+fn numbers_in(element: Element, attribute: Str) -> List<Int> {
+  (element.tag.get(attribute) else "").split_in(ascii_set("MC ()")).filter_map(n => n.to_int())
+}
+
 // How far from the left a group has been placed, as 475 is in "translate(475 466)".
-pub fn placed_at(group: Element) -> Int {
-  (group.tag.get("transform") else "").trim_prefix("translate(").cut(' ').0.to_int()
-    else panic("it wasn't placed")
+pub fn placed_at(group: Element) -> Int { numbers_in(group, "transform")[0] }
+
+// Points all round a leg's skin and any robe, as they lie in the picture.
+fn silhouette(leg: View) -> List<(Int, Int)> {
+  [x, y, facing, _] = numbers_in(leg.elements[0], "transform") else panic("a leg is mirrored")
+  var points = List<(Int, Int)>()
+  for outline in leg.all("skin").first_items(1) + leg.all("bag").first_items(1) {
+    numbers = numbers_in(outline, "d")
+    for at in 0..numbers.size - 2 by 6 {
+      for step in 0..10 {
+        points.push(
+          (x + facing * on_curve(numbers[at..], step), y + on_curve(numbers[at + 1..], step))
+        )
+      }
+    }
+  }
+
+  points
+}
+
+// One coordinate of a cubic curve, some tenths of the way along it. Every other number is its own.
+fn on_curve(numbers: [Int], tenths: Int) -> Int {
+  (t, u) = (tenths, 10 - tenths)
+  (u * u * u * numbers[0] + 3 * u * t * (u * numbers[2] + t * numbers[4]) + t * t * t * numbers[6])
+    / 1000
+}
+
+const tower_half_width = 37
+
+// The book has it worn "somewhat to the side". So it's in an outer quarter of the Hem, and in view.
+fn check_lone_jewel(view: View) {
+  jewel = view.groups("jewel")[0]
+  [x, y] = numbers_in(jewel.elements[0], "transform") else panic("a jewel is placed")
+  radius = jewel.all("enamel")[0].number("r")
+  (left, length) = hem_span(view)
+  expect length / 4 <= (x - left - length / 2).abs() <= length / 2 - radius
+  expect view.all("tower").all(tower => (placed_at(tower) - x).abs() > tower_half_width + radius)
+  for leg in view.groups("leg") {
+    level = silhouette(leg)
+      .map(((across, down)) => (across - x, down - y))
+      .filter(((_, down)) => down.abs() <= radius)
+    expect level.all(((across, down)) => across * across + down * down > radius * radius)
+    expect Set.of(level.map(((across, _)) => across.sign())).size == 1
+  }
 }
 
 // The leg that a reader would take this label to name, which is the one that it lies nearest to.
@@ -166,8 +216,8 @@ test "the embrace and the robe are each on the leg that's named" {
 
 // How far an outline reaches toward the toes. Its numbers are all pairs of x and y.
 fn reach_of(outline: Element) -> Int {
-  numbers = (outline.tag.get("d") else "").split_in(ascii_set("MC ")).filter_map(n => n.to_int())
-  numbers.chunks(2).map(point => point[0]).max() else panic("an outline has points")
+  numbers_in(outline, "d").chunks(2).map(point => point[0]).max()
+    else panic("an outline has points")
 }
 
 test "no foot comes out through the robe" {
@@ -175,4 +225,9 @@ test "no foot comes out through the robe" {
   robed = view.groups("leg").first_where(leg => not leg.all("robe").is_empty())
     else panic("one leg is robed")
   expect reach_of(robed.all("skin")[0]) < reach_of(robed.all("bag")[0])
+}
+
+test "a lone jewel is to the side, and isn't hidden by any legs, their robe or the tower" {
+  marks: List<Mark> = each(List<Mark>(), [:swollen], [:bagged(:left)], [:bagged(:right)])
+  check_drawn(Plate { ..with_legs(each(drawn_looks()), marks), jewels: 1, tower: :red })
 }
