@@ -80,6 +80,7 @@
 - The curtain writes at the end of the decade, so an early entry may mention what it saw later.
 - A plate of a Rain shows the Hem as it was rigged for that Rain. So the tower and the Fortress are
   missing if the bather didn't bother with them that day, and from the two plates that have no Rain.
+- A lone jewel is drawn to one side of the Hem, clear of the legs, the robe and the tower.
 - Mildew is drawn once it covers a tenth of the Hem, which is when the curtain notices it.
 - The Pretender's whales show through its packet, in the plate and in its description.
 - In annals.html, a footnote's mark stays on the same line as the word before it.

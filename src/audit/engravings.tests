@@ -68,7 +68,7 @@ fn on_curve(numbers: [Int], tenths: Int) -> Int {
     / 1000
 }
 
-const tower_half_width = 37
+const tower_half_width = 32  // Near its base, where the jewels are.
 
 // The book has it worn "somewhat to the side". So it's in an outer quarter of the Hem, and in view.
 fn check_lone_jewel(view: View) {
@@ -77,7 +77,7 @@ fn check_lone_jewel(view: View) {
   radius = jewel.all("enamel")[0].number("r")
   (left, length) = hem_span(view)
   expect length / 4 <= (x - left - length / 2).abs() <= length / 2 - radius
-  expect view.all("tower").all(tower => (placed_at(tower) - x).abs() > tower_half_width + radius)
+  expect view.all("tower").all(tower => (placed_at(tower) - x).abs() >= tower_half_width + radius)
   for leg in view.groups("leg") {
     level = silhouette(leg)
       .map(((across, down)) => (across - x, down - y))

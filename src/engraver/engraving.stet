@@ -16,13 +16,16 @@ import ./things
 const style: Html = embed "style.html"
 const caption_columns = 46
 
-// These are hundredths of the way along the Hem, where no leg stands in front of them.
-const jewel_places = [51, 20, 83]
+// These are hundredths of the way along the Hem, where no leg stands in front of them. The book
+// has the last jewel worn to the side.
+fn jewel_places(jewels: Int) -> List<Int> {
+  if jewels == 1 { [20] } else { copy [51, 20, 83][..jewels] }
+}
 
 fn adorned(hem: Hem, plate: Plate) -> List<Html> {
   var parts: List<Html> = [hem.drawn()]
   if plate.mildew is some(mildew) { parts.push(hem.mildewed(mildew)) }
-  for place in jewel_places[..plate.jewels] { parts.push(things.jewel(hem.along(place))) }
+  for place in jewel_places(plate.jewels) { parts.push(things.jewel(hem.along(place))) }
   if plate.has_fortress { parts.push(things.fortress(hem.along(99))) }
   if plate.tower is some(color) {
     spot = hem.along(8)
