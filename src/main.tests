@@ -81,6 +81,7 @@ const third_of_9722: [u8] = embed "golden/bathroom-9722-year-3.txt"
 const fourth_of_891: [u8] = embed "golden/bathroom-891-year-4.txt"
 const fifth_of_2371: [u8] = embed "golden/bathroom-2371-year-5.txt"
 const seventh_of_20044: [u8] = embed "golden/bathroom-20044-year-7.txt"
+const ninth_of_6: [u8] = embed "golden/bathroom-6-year-9.txt"
 
 test "--year prints one year, with its footnotes numbered from 1" with scenarios {
   set_time_limit(120s)
@@ -93,6 +94,7 @@ test "--year prints one year, with its footnotes numbered from 1" with scenarios
     ("--seed 891 --year 4", fourth_of_891.utf8_lossy()),
     ("--seed 2371 --year 5", fifth_of_2371.utf8_lossy()),
     ("--seed 20044 --year 7", seventh_of_20044.utf8_lossy()),
+    ("--seed 6 --year 9", ninth_of_6.utf8_lossy()),
   )
   with_tool(() => {
     expect run_command(options) == CommandResult { stdout: text }
