@@ -1,5 +1,6 @@
 // A year by itself, beside the same year cut out of the printed book.
 import /src/book { Year }
+import /src/editor/footnotes { Editor }
 import ./notes
 import ./reckonings { ordinals }
 import ./record { Audit, Printed }
@@ -38,7 +39,9 @@ fn references(note: Str) -> List<Int> {
 fn check_note(note: Str, in_book: Str, skipped: [Text], above: [Text]) {
   targets = references(in_book)
   kept = targets.filter(number => number > skipped.size).map(number => number - skipped.size)
-  if targets.is_empty() {
+  if in_book.strip_prefix("Open ") is some(figure) {
+    expect note == "The window was open {figure}"
+  } else if targets.is_empty() {
     expect note == in_book
   } else if kept.is_empty() {
     meaning = if in_book.starts_with("As") { skipped[targets[0] - 1] } else { "The window." }
@@ -125,4 +128,27 @@ test "every year of a book can stand by itself" {
   set_time_limit(120s)
   audit = Audit.new(293)
   for year in 1..=10 { _ = check_excerpt(audit, year, 293) }
+}
+
+test "a year by itself says that it was the window that was open, and the whole book doesn't" {
+  audit = Audit.new(6)
+  expect audit.page.contains("] Open 17 cm.\n")
+  expect check_excerpt(audit, 9, 6).has("The window was open 17 cm.")
+}
+
+// The editor has many ways to blame the window, and any of them can be a year's first.
+test "wherever a year begins, a note that blames the window names it, or refers to one that does" {
+  audit = Audit.new(3)
+  first = audit.only_one_saying("for the first time")
+  subject = first.subject else panic("the first embrace has a note")
+  for skipped in 0..20 {
+    var editor = Editor.new(audit.decade)
+    for number in 1..=skipped { _ = editor.note(number, first.day, subject) }
+    editor.start_excerpt()
+    for number in 1..=20 {
+      note = editor.note(number, first.day, subject)
+      expect references(note).all(target => target < number)
+      expect note.lower_ascii().contains("window") or not references(note).is_empty()
+    }
+  }
 }
