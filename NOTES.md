@@ -50,6 +50,8 @@
   references. One to a note of that year is renumbered, and "See notes" lists only that year's. If
   none is left, "As note" gives way to that note's words, and "See note" to "The window.", since
   the other note's date and figures are another shower's. A repeat of those words refers to them.
+- The one other change in a year by itself is that "Open 17 cm." always reads "The window was open
+  17 cm.", with its own figure.
 - A gift's comparison ("of as many after, twelve") is a tally that opens in the Long Silence only
   when the gift is told inside the Silence. A year's reckoning never is.
 - A gift that brought no fewer embraces says so without figures ("Their attentions continued

@@ -11,6 +11,7 @@ pub type Editor {
   decade: read Decade,
   window_notes: List<Int?> = [],  // Their numbers, or none for those that the reader doesn't have.
   numbers: Map<Text, Int> = Map(),
+  is_excerpt: Bool = false,
 }
 
 pub fn Editor.new(decade: Decade) -> Editor { Editor { decade } }
@@ -20,6 +21,7 @@ pub fn Editor.new(decade: Decade) -> Editor { Editor { decade } }
 pub fn Editor.start_excerpt(edit self) {
   for edit number in @window_notes { number = none }
   @numbers.clear()
+  @is_excerpt = true
 }
 
 pub fn date(day: Int) -> Text {
@@ -67,6 +69,7 @@ fn Editor.window(edit self, number: Int, day: Int, bathing: Bathing) -> Text {
     12 => "The editor has looked for some other cause. It was the window."
     13 => "The window has a latch, which works."
     14 => "Window."  // `note` makes this a reference to the tenth, if the reader has that.
+    15 if @is_excerpt => "The window was open {open}."
     15 => "Open {open}."
     else => "The window, {open}."
   }
