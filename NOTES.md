@@ -1,11 +1,10 @@
 # Notes
 
 ## Open questions
-- What should a footnote say in a year by itself, if in the book it only refers to another year's
-  note? The ticket keeps each footnote but numbers them from 1, so "See note 2." (seed 3, year 3)
-  would point to the wrong note, or to none, against rule 6. It's taken to say what the reference
-  meant, here "The window." The other choice is "See note 2 of the whole book.", which a friend
-  who is sent one year couldn't follow.
+- Do two other phrases say that the legs sought the curtain in the Long Silence, against rule 10?
+  The muddy legs can begin "to come to us trembling" in it (seed 92), and a year that ends in it can
+  close with "The negotiations continued." They're taken to mean coming to the Basin, and the year as
+  a whole, so they stay: the ticket keeps every book that its five changes don't touch.
 
 ## Rules that must always hold
 1. Every embrace comes from the air and the water: the hem was pushed as far as a bare leg, and was

@@ -1,4 +1,6 @@
 # Reviews
+The five bugs below have since been mended, and so has the House that died twice. The owner has
+decided that the other points need no change.
 
 ## January 6, 2027, after `--year`
 ### Bugs
