@@ -5,6 +5,8 @@
   The muddy legs can begin "to come to us trembling" in it (seed 92), and a year that ends in it can
   close with "The negotiations continued." They're taken to mean coming to the Basin, and the year as
   a whole, so they stay: the ticket keeps every book that its five changes don't touch.
+- The Great Congress is credited to the pair even if one leg is robed (seed 3332, about 1 book in
+  4,000). It doesn't name that leg, so it's taken to keep rule 3, and stays for the same reason.
 
 ## Rules that must always hold
 1. Every embrace comes from the air and the water: the hem was pushed as far as a bare leg, and was
