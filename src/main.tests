@@ -1,5 +1,5 @@
 // These tests run the real main on a simulated machine.
-import server/scenarios { CommandResult, read_file, read_file_bytes, run_command, write_file }
+import server/scenarios { CommandResult, read_file, run_command, write_file }
 
 fn with_tool(scene: fn()) { scenarios.run(main, autostart: false, scene) }
 
@@ -72,40 +72,72 @@ test "--plates needs a folder" with scenarios {
   })
 }
 
-// These are the owner's own texts.
-const second_of_3: [u8] = embed "golden/bathroom-3-year-2.txt"
-const first_of_3: [u8] = embed "golden/bathroom-3-year-1.txt"
-const sixth_of_3: [u8] = embed "golden/bathroom-3-year-6.txt"
-const tenth_of_4: [u8] = embed "golden/bathroom-4-year-10.txt"
-const third_of_9722: [u8] = embed "golden/bathroom-9722-year-3.txt"
-const fourth_of_891: [u8] = embed "golden/bathroom-891-year-4.txt"
-const fifth_of_2371: [u8] = embed "golden/bathroom-2371-year-5.txt"
-const seventh_of_20044: [u8] = embed "golden/bathroom-20044-year-7.txt"
-const ninth_of_6: [u8] = embed "golden/bathroom-6-year-9.txt"
+// Each year in golden/ is kept word for word, for the rule that its test names.
+const golden = embed "golden/"
 
-test "--year prints one year, with its footnotes numbered from 1" with scenarios {
-  set_time_limit(120s)
-  (options, text) = each(
-    ("--seed 3 --year 2", second_of_3.utf8_lossy()),
-    ("--seed 3 --year 1", first_of_3.utf8_lossy()),
-    ("--seed 3 --year 6", sixth_of_3.utf8_lossy()),
-    ("--seed 4 --year 10", tenth_of_4.utf8_lossy()),
-    ("--seed 9722 --year 3", third_of_9722.utf8_lossy()),
-    ("--seed 891 --year 4", fourth_of_891.utf8_lossy()),
-    ("--seed 2371 --year 5", fifth_of_2371.utf8_lossy()),
-    ("--seed 20044 --year 7", seventh_of_20044.utf8_lossy()),
-    ("--seed 6 --year 9", ninth_of_6.utf8_lossy()),
-  )
+fn expected_year(seed: u64, year: Int) -> Text {
+  (_, text) = golden.first_where(((name, _)) => name == "bathroom-{seed}-year-{year}.txt")
+    else panic("that year isn't in golden/")
+  text.utf8_lossy()
+}
+
+fn check_year(seed: u64, year: Int) {
   with_tool(() => {
-    expect run_command(options) == CommandResult { stdout: text }
+    expect run_command("--seed {seed} --year {year}")
+      == CommandResult { stdout: expected_year(seed, year) }
   })
+}
+
+test "a year is printed by itself, with its footnotes numbered from 1" with scenarios {
+  set_time_limit(120s)
+  check_year(3, 2)
+}
+
+test "the first year comes without the preface, its footnote or the age's heading" with scenarios {
+  set_time_limit(120s)
+  check_year(3, 1)
+}
+
+test "a year by itself numbers a tower from the earlier years' reigns" with scenarios {
+  set_time_limit(120s)
+  check_year(3, 6)
+}
+
+test "the last year comes without the conclusion" with scenarios {
+  set_time_limit(120s)
+  check_year(4, 10)
+}
+
+test "the robe's end is told before an embrace of the same day" with scenarios {
+  set_time_limit(120s)
+  check_year(9722, 3)
+}
+
+test "a leg comes back from the sea without the robe" with scenarios {
+  set_time_limit(120s)
+  check_year(891, 4)
+}
+
+test "a leg comes back from the honeymoon without the robe" with scenarios {
+  set_time_limit(120s)
+  check_year(2371, 5)
+}
+
+test "a House that falls again owns up to its restoration" with scenarios {
+  set_time_limit(120s)
+  check_year(20044, 7)
+}
+
+test "a year by itself says that it was the window that was open" with scenarios {
+  set_time_limit(120s)
+  check_year(6, 9)
 }
 
 test "a year can be saved" with scenarios {
   set_time_limit(120s)
   with_tool(() => {
     expect run_command("--seed 3 --year 6 -o year.txt") == CommandResult {}
-    expect read_file_bytes("year.txt") == sixth_of_3
+    expect read_file("year.txt") == expected_year(3, 6)
   })
 }
 

@@ -1,4 +1,5 @@
-// What the owner asked to see in particular bathrooms' pictures.
+// Worked examples: what a reader sees in a few particular bathrooms' pictures. plates.tests and
+// figures.tests check any bathroom's against its record.
 import /src/edition
 import ./engravings { leg_labeled, placed_at }
 import ./viewing { View, saved }
