@@ -22,6 +22,13 @@ test "a bad option is refused" with scenarios {
   })
 }
 
+test "a seed that's too large is refused by name" with scenarios {
+  with_tool(() => {
+    refusal = run_command("--seed 18446744073709551616")
+    expect refusal.exit_code == 2 and refusal.stdout == "" and refusal.stderr.contains("--seed")
+  })
+}
+
 test "pictures are saved in a new folder, the same each time, and don't change the book"
     with scenarios {
   set_time_limit(120s)
@@ -62,6 +69,20 @@ test "if the pictures can't be saved, the path is named and there's no book" wit
     expect refusal.exit_code == 1 and refusal.stdout == "" and refusal.stderr.contains(path)
     expect read_file("annals.txt") is none and read_file("blocked/plate-1.svg") == "Old."
     expect read_file("taken") == "A file, and not a folder.\n"
+  })
+}
+
+test "if only -o fails, or it names one of the pictures, the pictures have been replaced"
+    with scenarios {
+  set_time_limit(120s)
+  (out, named) = each(("missing/annals.txt", "missing"), ("pictures/plate-2.svg", "plate-2.svg"))
+  with_tool(() => {
+    write_file("pictures/plate-2.svg", "Old.")
+    refusal = run_command("--seed 3 --plates pictures -o {out}")
+    expect refusal.exit_code == 1 and refusal.stdout == "" and refusal.stderr.contains(named)
+    files = edition.compose(3)
+    expect files.size == 11
+    for file in files { expect read_file("pictures/{file.name}") == file.contents }
   })
 }
 
@@ -108,9 +129,35 @@ test "the last year comes without the conclusion" with scenarios {
   check_year(4, 10)
 }
 
+test "the largest seed has a book like any other" with scenarios {
+  set_time_limit(120s)
+  check_year(18446744073709551615, 10)
+}
+
+test "a day's embraces are told in order, so the Silence ends before the newcomer submits"
+    with scenarios {
+  set_time_limit(120s)
+  check_year(242, 4)
+}
+
 test "the robe's end is told before an embrace of the same day" with scenarios {
   set_time_limit(120s)
   check_year(9722, 3)
+}
+
+test "a gift on the Silence's first day is told before it, with no word of it" with scenarios {
+  set_time_limit(120s)
+  check_year(105, 3)
+}
+
+test "a gift on the Silence's second day says that its embraces came after" with scenarios {
+  set_time_limit(120s)
+  check_year(179, 3)
+}
+
+test "a gift in the Silence says nothing of the legs' attentions" with scenarios {
+  set_time_limit(120s)
+  check_year(471, 2)
 }
 
 test "a leg comes back from the sea without the robe" with scenarios {
@@ -126,6 +173,11 @@ test "a leg comes back from the honeymoon without the robe" with scenarios {
 test "a House that falls again owns up to its restoration" with scenarios {
   set_time_limit(120s)
   check_year(20044, 7)
+}
+
+test "a reference to another year's note gives way to that note's words" with scenarios {
+  set_time_limit(120s)
+  check_year(3, 10)
 }
 
 test "a year by itself says that it was the window that was open" with scenarios {
