@@ -7,6 +7,7 @@ import ./entries { Entry, Subject }
 import ./eras
 import ./gifts
 import ./memory { Memory, Recalled }
+import ./order { Section }
 import ./peoples
 import ./plates { Plate }
 import ./fortunes
@@ -104,39 +105,6 @@ fn conclusion(known: Memory) -> Chapter {
   }
 }
 
-fn is_same_embrace(one: Entry, other: Entry) -> Bool {
-  one.subject is some(:embrace(_)) and one.day == other.day and one.subject == other.subject
-}
-
-// Whether both are embraces of one day, and `one` was in a later Rain.
-fn is_later_embrace(one: Entry, other: Entry) -> Bool {
-  (some(:embrace(place)), some(:embrace(other_place))) =
-    (one.subject, other.subject) else return false
-  one.day == other.day and place > other_place
-}
-
-// An embrace that's memorable for several reasons gets one entry, which gives them all. That goes
-// where the last of them would have, since a leg has to arrive before it can submit.
-fn told_once(events: [Entry]) -> List<Entry> {
-  claim every day: Int, place: Int {
-    result.count(event => event.day == day and event.subject == :embrace(place)) <= 1
-  }
-
-  var told = List<Entry>()
-  for event in events {
-    var entry = copy event
-    if told.find_where(each => is_same_embrace(each, event)) is some(at) {
-      reason = event.further_reason else panic("other embraces are only told on days that are free")
-      entry.text = "{told.remove(at).text} {reason}"
-    }
-
-    // A day's embraces are told in order, so none comes ahead of the one that ends the Silence.
-    told.insert(told.find_where(each => is_later_embrace(each, event)) else told.size, entry)
-  }
-
-  told
-}
-
 // All that's worth telling, in the order in which it happened.
 fn gather(known: Memory, edit pen: Quill) -> List<Entry> {
   // No Rain's embrace has two entries.
@@ -144,15 +112,17 @@ fn gather(known: Memory, edit pen: Quill) -> List<Entry> {
     result.count(event => event.day == day and event.subject == :embrace(place)) <= 1
   }
 
-  var events = gifts.chronicle(known, edit pen)
-  events += peoples.chronicle(known)
-  events += fortunes.chronicle(known)
-  events += alliance.chronicle(known)
-  events += realm.chronicle(known, edit pen)
-  events += embassies.chronicle(known, events, edit pen)
-
-  // The robe's end opens its day, since the leg was already out of it when it came in.
-  told_once(events).sorted_by(event => (event.day, event.subject != :bag_removed))
+  // The order of these lines only decides which wordings the pen picks. order.stet has the book's.
+  var written = Map<Section, List<Entry>>()
+  written[:gifts] = gifts.chronicle(known, edit pen)
+  written[:peoples] = peoples.chronicle(known)
+  written[:fortunes] = fortunes.chronicle(known)
+  written[:robes_end] = fortunes.robes_end(known)
+  written[:alliance] = alliance.chronicle(known)
+  written[:realm] = realm.chronicle(known, edit pen)
+  others = written.values().flat_map(events => events)
+  written[:embassies] = embassies.chronicle(known, others, edit pen)
+  order.arranged(written)
 }
 
 // Puts a date in front of each of a year's entries.

@@ -14,9 +14,9 @@ fn marked(known: Memory, mark: Mark) -> List<Recalled> {
 
 fn days_spanned(rains: [Recalled]) -> Int { rains[rains.size - 1].day + 1 - rains[0].day }
 
-fn the_bag(known: Memory, side: Side) -> List<Entry> {
+fn the_bag(known: Memory, side: Side) -> Entry? {
   rains = marked(known, :bagged(side))
-  first = rains.first() else return []
+  first = try rains.first()
   look = first.rain.legs.look
   (convert, other) = (known.leg(look, side), known.leg(look, side.other()))
   embraces = rains.sum(each => each.rain.embraces.size)
@@ -32,22 +32,29 @@ fn the_bag(known: Memory, side: Side) -> List<Entry> {
 
   caption = "{convert} appears before us robed, and {other} is left to do the work of two."
   plate = plates.of_rain(known, first, :robe, caption)
-  var events: List<Entry> = [Entry { day: first.day, text: conversion, subject: :bag, plate }]
-  if marked(known, :wasted(side)).first() is some(after) {
-    worn = count(days_spanned(rains), "day")
-    unseen = absences([rains[rains.size - 1].day, after.day])
-    text = if unseen.any(absence => absence.left(:sand, known) or absence.left(:confetti, known)) {
-      "{convert} came back from a journey without the robe, in which we had seen it {worn}. It was "
-        + "thin, and had been much reduced by the discipline."
-    } else {
-      "{convert} put off the robe, having worn it {worn}. It was thin, and pale, and had been much "
-        + "reduced by the discipline."
-    }
+  Entry { day: first.day, text: conversion, subject: :bag, plate }
+}
 
-    events.push(Entry { day: after.day, text, subject: :bag_removed })
+fn the_unrobing(known: Memory, side: Side) -> Entry? {
+  after = try known.rains.first_where(each => each.rain.legs.marks.has(:wasted(side)))
+  rains = marked(known, :bagged(side))
+  last = try rains.last()
+  (convert, worn) = (known.leg(last.rain.legs.look, side), count(days_spanned(rains), "day"))
+  unseen = absences([last.day, after.day])
+  text = if unseen.any(absence => absence.left(:sand, known) or absence.left(:confetti, known)) {
+    "{convert} came back from a journey without the robe, in which we had seen it {worn}. It was "
+      + "thin, and had been much reduced by the discipline."
+  } else {
+    "{convert} put off the robe, having worn it {worn}. It was thin, and pale, and had been much "
+      + "reduced by the discipline."
   }
 
-  events
+  Entry { day: after.day, text, subject: :bag_removed }
+}
+
+// This has a section of its own in the order of a day, so it isn't part of `chronicle`.
+pub fn robes_end(known: Memory) -> List<Entry> {
+  Side.all.filter_map(side => the_unrobing(known, side))
 }
 
 fn the_mud(known: Memory) -> Entry? {
@@ -148,8 +155,8 @@ fn the_swelling(known: Memory) -> List<Entry> {
 }
 
 pub fn chronicle(known: Memory) -> List<Entry> {
-  var events =
-    the_bag(known, :left) + the_bag(known, :right) + journeys(known) + the_swelling(known)
+  var events = Side.all.filter_map(side => the_bag(known, side))
+  events += journeys(known) + the_swelling(known)
   if the_mud(known) is some(event) { events.push(event) }
   if the_flecks(known) is some(event) { events.push(event) }
   events

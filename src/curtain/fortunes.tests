@@ -5,12 +5,14 @@ fn days_of(how_many: Int, take marks: List<Mark>) -> List<Sighting> {
 }
 
 test "an uneventful life has no entries" {
-  expect chronicle(Memory.new(days_of(99, []))).is_empty()
+  known = Memory.new(days_of(99, []))
+  expect chronicle(known).is_empty() and robes_end(known).is_empty()
 }
 
 test "the leg that goes into the bag is the one that comes out, six weeks later" {
   days = days_of(10, []) + days_of(42, [:bagged(:right)]) + days_of(9, [:wasted(:right)])
-  events = chronicle(Memory.new(days))
+  known = Memory.new(days)
+  events = chronicle(known) + robes_end(known)
   expect events.map(event => (event.day, event.subject)) == [(10, :bag), (52, :bag_removed)]
   expect events[0].text.starts_with("the Right Leg appeared")
     and events[0].text.contains("the Left Leg, left")
