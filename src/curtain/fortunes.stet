@@ -1,6 +1,7 @@
 // What befalls the legs: the bag, the marks that they bear, and their absences.
 import ./entries { Entry }
 import ./memory { Memory, Recalled }
+import ./order { Mention }
 import ./plates
 import ./sights { Mark, Side }
 import ./words { count, times }
@@ -27,7 +28,7 @@ fn the_bag(known: Memory, side: Side) -> Entry? {
     + if embraces == 0 {
       "had no leisure for diplomacy."
     } else {
-      "came to us for comfort {times(embraces)}{known.caveat(first.day)}."
+      "came to us for comfort {times(embraces)}{Mention.tally.caveat(known, first.day)}."
     }
 
   caption = "{convert} appears before us robed, and {other} is left to do the work of two."
@@ -74,7 +75,7 @@ fn the_flecks(known: Memory) -> Entry? {
   if embraces == 0 { return none }
   text = "a plague of pale yellow spots broke out upon {known.pair(first.rain.legs.look)}, and "
     + "there was a sharp smell in the country. In the {count(days_spanned(rains), "day")} of "
-    + "their affliction they sought us {times(embraces)}{known.caveat(first.day)}. They recovered."
+    + "their affliction they sought us {times(embraces)}{Mention.tally.caveat(known, first.day)}. They recovered."
   Entry { day: first.day, text, subject: :paint }
 }
 

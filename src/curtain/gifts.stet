@@ -1,6 +1,7 @@
 // The countermeasures, which the curtain takes for gifts and fortifications.
 import ./entries { Entry }
 import ./memory { Memory, Recalled }
+import ./order { Mention }
 import ./plates { Plate }
 import ./quill { Quill }
 import ./sights { Bottle, Color, Remedy }
@@ -22,11 +23,10 @@ fn consequence(known: Memory, at: Int, edit pen: Quill) -> Text? {
       "They sought us no less than before, the season being favorable.",
       "It did nothing to cool their regard.",
     ])
-    return if known.is_silent(day) or known.is_silent(day + 1) { none } else { constancy }
+    return if Mention.constancy.is_in_silence(known, day) { none } else { constancy }
   }
 
-  // A gift that's made on the first day of the Silence is told before the Silence begins.
-  caveat = if known.silence?.start == day { "" } else { known.caveat(day) }
+  caveat = Mention.comparison.caveat(known, day)
   figures = "Of the {count(span, "Rain")} before this, {number(before)} had brought an embrace; of "
     + "as many after, {if after == 0 { "none" } else { number(after) + caveat }}."
   reason = pen.pick("fewer embraces", [

@@ -41,16 +41,6 @@ pub fn Memory.new(take days: List<Sighting>) -> Memory {
   Memory { days, rains, chief, silence }
 }
 
-// The day that ends the Silence counts too, since its other entries are told first.
-pub fn Memory.is_silent(self, day: Int) -> Bool {
-  @silence is some(silence) and silence.start <= day <= silence.ended_by.day
-}
-
-// The words that follow a tally of embraces, so that none seems to have fallen in the Silence.
-pub fn Memory.caveat(self, tally_opens: Int) -> Text {
-  if @is_silent(tally_opens) { ", but only after the Long Silence had ended" } else { "" }
-}
-
 pub fn Memory.rains_of_year(self, year: Int) -> List<Recalled> {
   (start, end) = (calendar.first_day(year), calendar.first_day(year + 1))
   @rains.filter(each => start <= each.day < end)

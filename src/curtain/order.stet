@@ -1,5 +1,6 @@
-// The order of a day's paragraphs.
+// The order of a day's paragraphs, and what it lets them say at the edges of the Long Silence.
 import ./entries { Entry }
+import ./memory { Memory }
 
 // A day is told section by section, in this order. Within a section, its entries stay as their
 // chronicle lists them. Only an embrace is moved from there, by `told_once` and `embraces_in_turn`.
@@ -66,4 +67,22 @@ fn embraces_in_turn(take events: List<Entry>) -> List<Entry> {
   }
 
   told
+}
+
+// The ways of saying that the legs sought the curtain. Each would seem to speak of the Long Silence
+// from a different day, which is counted here from the Silence's first.
+pub table Mention | silent_from: Int {
+  constancy       | -1  // It has no figures, so a Silence that began the next day would deny it.
+  tally           | 0  // It counts the embraces from its own day on.
+  comparison      | 1  // It goes with a gift, and the first day's gifts are told before the embassies.
+}
+
+// The day that ends the Silence counts too, since the embassies are the last section to be told.
+pub fn Mention.is_in_silence(self, known: Memory, day: Int) -> Bool {
+  known.silence is some(silence) and silence.start + @silent_from <= day <= silence.ended_by.day
+}
+
+// The words that follow a number of embraces, so that none seems to have fallen in the Silence.
+pub fn Mention.caveat(self, known: Memory, day: Int) -> Text {
+  if @is_in_silence(known, day) { ", but only after the Long Silence had ended" } else { "" }
 }

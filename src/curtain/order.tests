@@ -1,3 +1,5 @@
+import ./sights { Embrace, Legs, Rain, Sighting }
+
 // Has every section tell of these days, last section first, and gives each entry its section's
 // name.
 fn one_from_each_section(days: [Int]) -> Map<Section, List<Entry>> {
@@ -24,4 +26,30 @@ test "an embrace is told where its last reason would be, unless a later embrace 
   written[:peoples] = [Entry { day: 0, text: "arrival" }, embrace(1, "submission")]
   written[:embassies] = [embrace(0, "end")]
   expect arranged(written).map(event => event.text).join("; ") == expected
+}
+
+// The Silence begins on day 10, and is ended on day 20.
+fn with_silence() -> Memory {
+  kick = Embrace { side: :left, seconds: 8, reply: :kicked }
+  Memory.new(List.filled_by(30, day => {
+    embraces: List<Embrace> = if 10 <= day < 20 { [] } else { [kick] }
+    Sighting { rains: [Rain { legs: Legs { look: :long }, embraces }] }
+  }))
+}
+
+test "each mention is in the Silence from its own first day through the day that ends it" {
+  (mention, first) = each((Mention.constancy, 9), (:tally, 10), (:comparison, 11))
+  known = with_silence()
+  for day in 0..30 {
+    expect mention.is_in_silence(known, day) == (first <= day <= 20)
+  }
+}
+
+test "a comparison is in the Silence just if its gift is told between the Silence's two entries" {
+  day = each(8..23)
+  var written = one_from_each_section([])
+  written[:gifts] = [Entry { day, text: "gift" }]
+  written[:embassies] = [Entry { day: 10, text: "began" }, Entry { day: 20, text: "ended" }]
+  expect Mention.comparison.is_in_silence(with_silence(), day)
+    == (arranged(written)[1].text == "gift")
 }

@@ -3,6 +3,7 @@ import ./calendar
 import ./embassies { response }
 import ./entries { Entry }
 import ./memory { Memory, Recalled, description }
+import ./order { Mention }
 import ./plates
 import ./sights { Call, Look }
 import ./words { count, number, times }
@@ -77,7 +78,7 @@ fn sojourners(known: Memory, look: Look, stay: [Recalled]) -> Entry {
   business = if embraces == 0 {
     "were too shy to seek us"
   } else {
-    "sought us {times(embraces)}{known.caveat(stay[0].day)}"
+    "sought us {times(embraces)}{Mention.tally.caveat(known, stay[0].day)}"
   }
 
   text = "there came an embassy of two ancient legs, {description(look)}. They remained "
