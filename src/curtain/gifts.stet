@@ -109,46 +109,70 @@ fn houses(known: Memory) -> List<House> {
 
 fn House.name(self) -> Text { "the House of {capitalized(@color.name)}" }
 
+// One House's fall, and the next one's rise. `served` counts the fallen House's towers.
+data Succession { fallen: House, risen: House, served: Int, is_restoration: Bool }
+
+// A House that has been restored goes on counting from its earlier reigns.
+fn Succession.new(earlier: [House], risen: House) -> Succession {
+  fallen = earlier[earlier.size - 1]
+  Succession {
+    fallen,
+    risen,
+    served: earlier.filter(house => house.color == fallen.color).sum(house => house.towers),
+    is_restoration: earlier.any(house => house.color == risen.color),
+  }
+}
+
 // Only the fall of a long line is worth telling, and only a few of those.
-fn successions(known: Memory, edit pen: Quill) -> List<Entry> {
-  line = houses(known)
-  var events = List<Entry>(), last_told_as_fallen = Set<Color>()
+fn worth_telling(line: [House]) -> List<Succession> {
+  var chosen = List<Succession>()
   for at in 1..line.size {
-    (fallen, risen) = (line[at - 1], line[at])
-    if fallen.towers < 6 or events.size == 3 { continue }
-    is_restored = line[..at].any(house => house.color == risen.color)
-    coming = if is_restored { "was restored" } else { "came to the Hem" }
-
-    // A House that has been restored goes on counting from its earlier reigns.
-    served = line[..at].filter(house => house.color == fallen.color).sum(house => house.towers)
-    last = "{capitalized(fallen.color.name)} the {capitalized(ordinal(served))}"
-    text = if events.is_empty() {
-      "{fallen.name()} failed, and {risen.name()} {coming}. It should be explained that every "
-        + "tower comes to us heavy, and grows lighter with each Rain, and at the last makes a "
-        + "rude noise and is seen no more. {capitalized(number(served))} of that line had "
-        + "served us, and all went the same way."
-    } else {
-      pen.pick("succession", [
-        "{last} was found to be hollow, and {risen.name()} {coming} without a struggle. We "
-          + "recognized the new government at once.",
-        "{last}, having stood on its head for some days, left no heir. {capitalized(risen.name())} "
-          + "{coming}, and the Rain smelled differently.",
-        "{fallen.name()} ended with {last}, a light and easily shaken tower. "
-          + "{capitalized(risen.name())} {coming}. We have outlasted many such, and try not to "
-          + "become attached.",
-      ])
+    if line[at - 1].towers >= 6 and chosen.size < 3 {
+      chosen.push(Succession(line[..at], line[at]))
     }
+  }
 
-    // It may have come back in a succession that wasn't worth telling.
-    aftermath: Text? = if last_told_as_fallen.has(fallen.color) {
-      "We have omitted to record that {fallen.name()}, after its earlier fall, had been restored."
-    } else {
-      none
-    }
+  chosen
+}
 
-    _ = last_told_as_fallen.add(fallen.color)
-    _ = last_told_as_fallen.swap_remove(risen.color)
-    events.push(Entry { day: risen.founded, text, subject: :new_brand(events.size), aftermath })
+fn Succession.account(self, is_first: Bool, edit pen: Quill) -> Text {
+  (fallen, risen) = (@fallen.name(), @risen.name())
+  coming = if @is_restoration { "was restored" } else { "came to the Hem" }
+  if is_first {
+    return "{fallen} failed, and {risen} {coming}. It should be explained that every tower comes "
+      + "to us heavy, and grows lighter with each Rain, and at the last makes a rude noise and is "
+      + "seen no more. {capitalized(number(@served))} of that line had served us, and all went the "
+      + "same way."
+  }
+
+  last = "{capitalized(@fallen.color.name)} the {capitalized(ordinal(@served))}"
+  pen.pick("succession", [
+    "{last} was found to be hollow, and {risen} {coming} without a struggle. We recognized the new "
+      + "government at once.",
+    "{last}, having stood on its head for some days, left no heir. {capitalized(risen)} {coming}, "
+      + "and the Rain smelled differently.",
+    "{fallen} ended with {last}, a light and easily shaken tower. {capitalized(risen)} {coming}. "
+      + "We have outlasted many such, and try not to become attached.",
+  ])
+}
+
+// If the reader last heard of this House as fallen, it came back in a succession that wasn't told.
+fn omitted_restoration(house: House, told: [Succession]) -> Text? {
+  last_heard = try told.last_where(each => {
+    each.fallen.color == house.color or each.risen.color == house.color
+  })
+
+  if last_heard.risen.color == house.color { return none }
+  "We have omitted to record that {house.name()}, after its earlier fall, had been restored."
+}
+
+fn successions(known: Memory, edit pen: Quill) -> List<Entry> {
+  chosen = worth_telling(houses(known))
+  var events = List<Entry>()
+  for at, succession in chosen {
+    text = succession.account(at == 0, edit pen)
+    aftermath = omitted_restoration(succession.fallen, chosen[..at])
+    events.push(Entry { day: succession.risen.founded, text, subject: :new_brand(at), aftermath })
   }
 
   events

@@ -34,6 +34,13 @@ test "bottles are told apart by weight and color" {
     == [House { color: :red, founded: 0, towers: 2 }, House { color: :blue, founded: 3, towers: 1 }]
 }
 
+test "the first three falls of long lines are told, and count their Houses' earlier reigns" {
+  reigns = [(Color.red, 6), (:blue, 5), (:red, 7), (:green, 6), (:blue, 9), (:red, 1)]
+  line = reigns.map(((color, towers)) => House { color, founded: 0, towers })
+  expect worth_telling(line).map(each => (each.fallen.color, each.served, each.is_restoration))
+    == [(:red, 6, false), (:red, 13, false), (:green, 6, true)]
+}
+
 test "magnets are mourned when they go, and not before they come" {
   events = told([0, 3, 3, 2, 0, 0].map(magnets => Sighting { magnets }))
   expect events.map(event => (event.day, event.subject))
