@@ -48,7 +48,7 @@ fn notes_on(chapters: [Chapter], edit editor: Editor) -> List<Text> {
   var written = List<Text>()
   for passage in chapters.flat_map(chapter => chapter.passages) {
     subject = passage.subject else continue
-    written.push(editor.note(written.size + 1, passage.day, subject))
+    written.push(editor.note(passage.day, subject))
   }
 
   written

@@ -74,7 +74,7 @@ fn check_embraces(passages: [annals.Passage], decade: bathroom.Decade) {
     great += 1
     var editor = Editor.new(decade), shut = copy taken
     shut.conditions.window_cm = 0
-    is_blamed = editor.note(1, passage.day, :embrace(place)).contains("in a wind of")
+    is_blamed = editor.note(passage.day, :embrace(place)).contains("in a wind of")
     expect is_blamed == not shut.has_contact()
     if is_blamed { windows += 1 }
   }

@@ -143,12 +143,26 @@ test "wherever a year begins, a note that blames the window names it, or refers 
   subject = first.subject else panic("the first embrace has a note")
   for skipped in 0..20 {
     var editor = Editor.new(audit.decade)
-    for number in 1..=skipped { _ = editor.note(number, first.day, subject) }
+    for _ in 0..skipped { _ = editor.note(first.day, subject) }
     editor.start_excerpt()
     for number in 1..=20 {
-      note = editor.note(number, first.day, subject)
+      note = editor.note(first.day, subject)
       expect references(note).all(target => target < number)
       expect note.lower_ascii().contains("window") or not references(note).is_empty()
     }
   }
+}
+
+test "the fourteenth note on the window refers to the tenth, or has its words in a later year" {
+  (skipped, expected) = each((0, "As note 10."), (9, "As note 1."), (10, "Window."))
+  audit = Audit.new(3)
+  first = audit.only_one_saying("for the first time")
+  subject = first.subject else panic("the first embrace has a note")
+  var editor = Editor.new(audit.decade)
+  for written in 0..13 {
+    if written == skipped { editor.start_excerpt() }
+    _ = editor.note(first.day, subject)
+  }
+
+  expect editor.note(first.day, subject) == expected
 }

@@ -196,7 +196,7 @@ fn check_every_embrace(seed: u64) -> Set<Cause?> {
   for day, today in audit.decade.days {
     for place, bathing in today.bathings {
       if bathing.outcome.embraces.is_empty() { continue }
-      note = editor.note(printed.size + 1, day, :embrace(place))
+      note = editor.note(day, :embrace(place))
       printed.push(Printed { day, subject: :embrace(place), text: "", note })
       _ = met.add(true_cause(bathing.shower))
     }
@@ -220,12 +220,10 @@ test "whatever happens during the painting, its note has the window open" {
   expect contacts_in(showers) > 0
   for shower in showers {
     var editor = Editor.new(audit.decade)
-    check_open_window(editor.note(1, shower.day, :grab))
+    check_open_window(editor.note(shower.day, :grab))
     for place, bathing in audit.decade.days[shower.day].bathings {
       if bathing.outcome.embraces.is_empty() { continue }
-      for number in 2..20 {
-        check_open_window(editor.note(number, shower.day, :embrace(place)))
-      }
+      for _ in 2..20 { check_open_window(editor.note(shower.day, :embrace(place))) }
     }
   }
 }
@@ -253,10 +251,7 @@ test "the editor tells the truth about any quiet spell" {
   for day, today in audit.decade.days[..1000] {
     if today.bathings.all(bathing => bathing.outcome.embraces.is_empty()) { continue }
     var editor = Editor.new(audit.decade)
-    check_silence_note(
-      editor.note(1, first, :silence(day - first)),
-      audit.showers_between(first, day),
-    )
+    check_silence_note(editor.note(first, :silence(day - first)), audit.showers_between(first, day))
     first = day + 1
   }
 }

@@ -7,22 +7,31 @@ import /src/world/bathroom { Bathing, Decade }
 import /src/world/shower { Shower }
 import ./causes
 
+// What the reader has in hand. A note's position is its place among all of the book's, from 0.
+type Reader = whole_book | one_year(first_position: Int)
+
+// The position of the reader's note 1.
+fn Reader.first(self) -> Int {
+  if self is :one_year(position) { position } else { 0 }
+}
+
+// The number that a note is printed with, or none if the reader doesn't have it.
+fn Reader.number(self, position: Int) -> Int? {
+  if position < @first() { none } else { position - @first() + 1 }
+}
+
 pub type Editor {
   decade: read Decade,
-  window_notes: List<Int?> = [],  // Their numbers, or none for those that the reader doesn't have.
-  numbers: Map<Text, Int> = Map(),
-  is_excerpt: Bool = false,
+  reader: Reader = :whole_book,
+  written: List<Text> = [],  // What each note so far had to say, whether or not the reader has it.
+  window_notes: List<Int> = [],  // The positions of those that blame the window.
 }
 
 pub fn Editor.new(decade: Decade) -> Editor { Editor { decade } }
 
-// The notes that follow are printed without those written so far, and so can't refer to them. The
+// The notes that follow are printed without those written so far, and are numbered from 1. The
 // editor is still as tired of the window.
-pub fn Editor.start_excerpt(edit self) {
-  for edit number in @window_notes { number = none }
-  @numbers.clear()
-  @is_excerpt = true
-}
+pub fn Editor.start_excerpt(edit self) { @reader = :one_year(@written.size) }
 
 pub fn date(day: Int) -> Text {
   when = calendar.date(day)
@@ -38,21 +47,32 @@ fn Editor.bathings(self, start: Int, end: Int) -> List<Bathing> {
 // The window stands open on these days, whether or not anybody is showering.
 fn Editor.is_painting(self, day: Int) -> Bool { @decade.home.diary.on(day) == :painting }
 
+// Says again what an earlier note did, by referring to it if the reader has it.
+fn Editor.repeat(self, position: Int) -> Text {
+  if @reader.number(position) is some(number) { "As note {number}." } else { @written[position] }
+}
+
 // Blames the window by referring to the notes that did. They can't be quoted if the reader has none
 // of them, because their dates and figures are those of other showers.
-fn see(window_notes: [Int?]) -> Text {
-  match window_notes.filter_map(note => note).map(number => "{number}") {
+fn Reader.see(self, positions: [Int]) -> Text {
+  match positions.filter_map(position => @number(position)).map(number => "{number}") {
     [] => "The window."
     [only] => "See note {only}."
     several => "See notes {several[..several.size - 1].join(", ")} and {several[several.size - 1]}."
   }
 }
 
+// Only somebody who has read the whole book can be left to understand what was open.
+table was_open(reader: Reader) -> Str {
+  :whole_book  => "Open"
+  :one_year(_) => "The window was open"
+}
+
 // The editor tires of the window as the book goes on.
-fn Editor.window(edit self, number: Int, day: Int, bathing: Bathing) -> Text {
+fn Editor.window(edit self, day: Int, bathing: Bathing) -> Text {
   conditions = bathing.shower.conditions
   (open, wind) = ("{conditions.window_cm} cm", "{conditions.wind_kph} km/h")
-  @window_notes.push(number)
+  @window_notes.push(@written.size)
   match @window_notes.size {
     1 => "{date(day)}. The window was open {open}, in a wind of {wind}."
     2 => "The window was open {open}. It was {conditions.outdoors} °C outside."
@@ -60,17 +80,16 @@ fn Editor.window(edit self, number: Int, day: Int, bathing: Bathing) -> Text {
     3 => "{@name(bathing)} had opened the window to let the steam out."
     4 => "The window."
     5 => "Wind of {wind}. The window was open."
-    6 => see(@window_notes[..1])
+    6 => @reader.see(@window_notes[..1])
     7 => "The editor has repeated this shower with the window shut. Nothing happens."
     8 => "The window again ({open})."
     9 => "{date(day)}. {@name(bathing)}, the window, and a wind of {wind}."
     10 => "Window."
-    11 => see(@window_notes[..4])
+    11 => @reader.see(@window_notes[..4])
     12 => "The editor has looked for some other cause. It was the window."
     13 => "The window has a latch, which works."
-    14 => "Window."  // `note` makes this a reference to the tenth, if the reader has that.
-    15 if @is_excerpt => "The window was open {open}."
-    15 => "Open {open}."
+    14 => @repeat(@window_notes[9])  // The tenth.
+    15 => "{was_open(@reader)} {open}."
     else => "The window, {open}."
   }
 }
@@ -85,7 +104,7 @@ fn despite_the_window(taken: Shower) -> Text {
     + "contact: {how_often} {longest.with_noun("second")}."
 }
 
-fn Editor.embrace(edit self, number: Int, day: Int, place: Int) -> Text {
+fn Editor.embrace(edit self, day: Int, place: Int) -> Text {
   bathing = @decade.days[day].bathings[place]
   conditions = bathing.shower.conditions
   cause = causes.blame(bathing.shower) else {
@@ -103,7 +122,7 @@ fn Editor.embrace(edit self, number: Int, day: Int, place: Int) -> Text {
   }
 
   match cause {
-    :window => @window(number, day, bathing)
+    :window => @window(day, bathing)
     :door => "Someone opened the door to ask {@name(bathing)} a question."
     :one_leg => "{@name(bathing)} was standing on one foot."
     :showerhead => "The new showerhead. The old one would not have done it."
@@ -200,11 +219,11 @@ fn Editor.summary(self) -> Text {
     + "window shut, the figure would have been {if_shut.with_commas()}. This was not tried."
 }
 
-fn Editor.facts(edit self, number: Int, day: Int, subject: Subject) -> Text {
+fn Editor.facts(edit self, day: Int, subject: Subject) -> Text {
   match subject {
     :ourselves => "Clear vinyl, 180 by 180 cm, $6.99. The tap drips once a second."
     :the_whole_reign => @summary()
-    :embrace(place) => @embrace(number, day, place)
+    :embrace(place) => @embrace(day, place)
     :silence(days) => @silence(day, days)
     :remedy(remedy) => @trial(day, remedy)
     :new_brand(earlier_changes) => brand_change(earlier_changes)
@@ -249,31 +268,34 @@ fn Editor.facts(edit self, number: Int, day: Int, subject: Subject) -> Text {
   }
 }
 
-// Returns the footnote that's printed with this number. The editor doesn't say a thing twice.
-pub fn Editor.note(edit self, number: Int, day: Int, subject: Subject) -> Text {
-  facts = @facts(number, day, subject)
-  if @numbers.get(facts) is some(earlier) { return "As note {earlier}." }
-  @numbers[facts] = number
-  facts
+// Returns the next footnote. The editor doesn't tell the reader a thing twice.
+pub fn Editor.note(edit self, day: Int, subject: Subject) -> Text {
+  facts = @facts(day, subject)
+  first = @reader.first()
+  earlier = @written[first..].find(facts)
+  @written.push(facts)
+  if earlier is some(at) { @repeat(first + at) } else { facts }
 }
 
-test "a note that would repeat another refers to it" {
+test "a note that would repeat another refers to the first that said so" {
   decade = bathroom.simulate_decade(1)
   var editor = Editor.new(decade)
-  expect editor.note(4, 0, :vacation) == "The sea."
-  expect editor.note(9, 0, :vacation) == "As note 4."
+  _ = editor.note(0, :ourselves)
+  expect editor.note(0, :vacation) == "The sea."
+  _ = editor.note(0, :hiding)
+  for _ in 0..2 { expect editor.note(0, :vacation) == "As note 2." }
 }
 
 test "an excerpt doesn't refer to a note from before it" {
   decade = bathroom.simulate_decade(1)
   var editor = Editor.new(decade)
-  _ = editor.note(4, 0, :vacation)
+  _ = editor.note(0, :vacation)
   editor.start_excerpt()
-  expect editor.note(1, 0, :vacation) == "The sea."
-  expect editor.note(2, 0, :vacation) == "As note 1."
+  expect editor.note(0, :vacation) == "The sea."
+  expect editor.note(0, :vacation) == "As note 1."
 }
 
-expect see([2, 6, 9, 17]) == "See notes 2, 6, 9 and 17."
-expect see([none, none, 1, 4]) == "See notes 1 and 4."
-expect see([none, none, none, 3]) == "See note 3."
-expect see([none]) == "The window."
+expect Reader.whole_book.see([1, 5, 8, 16]) == "See notes 2, 6, 9 and 17."
+expect Reader.one_year(8).see([1, 5, 8, 11]) == "See notes 1 and 4."
+expect Reader.one_year(9).see([1, 5, 8, 11]) == "See note 3."
+expect Reader.one_year(2).see([1]) == "The window."
