@@ -1,6 +1,6 @@
 // The very small pair, which is the only one that ever means it.
 import ./entries { Entry }
-import ./memory { Memory, description }
+import ./memory { Memory, description, embraces_in }
 import ./plates
 import ./sights { Call, Deed }
 import ./words { count, times }
@@ -19,7 +19,7 @@ fn the_descent(known: Memory) -> Entry? {
 
 fn the_taking_hold(known: Memory) -> Entry? {
   day = try days_of(known, :grabbed).first()
-  embraces = known.rains.filter(each => each.day < day).sum(each => each.rain.embraces.size)
+  embraces = embraces_in(known.rains.filter(each => each.day < day))
   text = "the Small Legs came across the Tiles by themselves, falling twice. No Rain fell. We were "
     + "dry, and hung straight, and felt none of the drawing that we had always felt. They have a "
     + "lesser pair of feet, with long toes, which they keep above; and with these they took hold "

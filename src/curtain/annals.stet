@@ -6,7 +6,7 @@ import ./embassies
 import ./entries { Entry, Subject }
 import ./eras
 import ./gifts
-import ./memory { Memory, Recalled }
+import ./memory { Memory, Recalled, embraces_in }
 import ./order { Section }
 import ./peoples
 import ./plates { Plate }
@@ -45,8 +45,6 @@ fn preface(known: Memory) -> Chapter {
   }
 }
 
-fn embraces(rains: [Recalled]) -> Int { rains.sum(each => each.rain.embraces.size) }
-
 fn shouts(rains: [Recalled]) -> Int {
   rains.sum(each => each.rain.embraces.count(embrace => embrace.reply is :shouted))
 }
@@ -82,9 +80,9 @@ fn verdict(this_year: Int, last_year: Int, edit pen: Quill) -> Text {
 fn reckoning(known: Memory, year: Int, edit pen: Quill) -> Passage {
   rains = known.rains_of_year(year)
   var text = "In that year there were {count(rains.size, "Rain")}, "
-    + "{count(embraces(rains), "embrace")} and {count(shouts(rains), "shout")}."
+    + "{count(embraces_in(rains), "embrace")} and {count(shouts(rains), "shout")}."
   if year > 1 {
-    text += " " + verdict(embraces(rains), embraces(known.rains_of_year(year - 1)), edit pen)
+    text += " " + verdict(embraces_in(rains), embraces_in(known.rains_of_year(year - 1)), edit pen)
   }
 
   Passage { day: calendar.first_day(year + 1) - 1, text }
@@ -93,7 +91,7 @@ fn reckoning(known: Memory, year: Int, edit pen: Quill) -> Passage {
 fn conclusion(known: Memory) -> Chapter {
   day = known.days.size - 1
   sum = "Here end the annals of ten years. {capitalized(count(known.rains.size, "Rain"))} have "
-    + "fallen upon us, and our embrace has been sought {words.times(embraces(known.rains))}. We "
+    + "fallen upon us, and our embrace has been sought {words.times(embraces_in(known.rains))}. We "
     + "have never once refused it."
   Chapter {
     title: "The Historian's Conclusion",

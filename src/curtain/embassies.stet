@@ -146,7 +146,7 @@ fn the_silence(known: Memory) -> List<Entry> {
 
 // `others` are the other events of the decade, whose days are left to them.
 pub fn chronicle(known: Memory, others: [Entry], edit pen: Quill) -> List<Entry> {
-  embraced = known.rains.filter(each => not each.rain.embraces.is_empty())
+  embraced = known.rains.filter(each => each.rain.has_embrace())
   first = embraced.first() else return []
   var events = [the_first(known, first)] + the_silence(known)
 

@@ -1,6 +1,6 @@
 // What befalls the legs: the bag, the marks that they bear, and their absences.
 import ./entries { Entry }
-import ./memory { Memory, Recalled }
+import ./memory { Memory, Recalled, days_spanned, embraces_in }
 import ./order { Mention }
 import ./plates
 import ./sights { Mark, Side }
@@ -13,14 +13,12 @@ fn marked(known: Memory, mark: Mark) -> List<Recalled> {
   known.rains.filter(each => each.rain.legs.marks.has(mark))
 }
 
-fn days_spanned(rains: [Recalled]) -> Int { rains[rains.size - 1].day + 1 - rains[0].day }
-
 fn the_bag(known: Memory, side: Side) -> Entry? {
   rains = marked(known, :bagged(side))
   first = try rains.first()
   look = first.rain.legs.look
   (convert, other) = (known.leg(look, side), known.leg(look, side.other()))
-  embraces = rains.sum(each => each.rain.embraces.size)
+  embraces = embraces_in(rains)
   conversion = "{convert} appeared before us robed from the toes to the Knee in a stuff very like "
     + "our own. It had become a curtain. We had hoped for an alliance, but we had never dreamed "
     + "of a conversion. It would not stand in the Rain with the laity, nor be touched, even by "
@@ -42,7 +40,7 @@ fn the_unrobing(known: Memory, side: Side) -> Entry? {
   last = try rains.last()
   (convert, worn) = (known.leg(last.rain.legs.look, side), count(days_spanned(rains), "day"))
   unseen = absences([last.day, after.day])
-  text = if unseen.any(absence => absence.left(:sand, known) or absence.left(:confetti, known)) {
+  text = if unseen.any(absence => absence.was_journey(known)) {
     "{convert} came back from a journey without the robe, in which we had seen it {worn}. It was "
       + "thin, and had been much reduced by the discipline."
   } else {
@@ -71,7 +69,7 @@ fn the_mud(known: Memory) -> Entry? {
 fn the_flecks(known: Memory) -> Entry? {
   rains = marked(known, :flecked)
   first = try rains.first()
-  embraces = rains.sum(each => each.rain.embraces.size)
+  embraces = embraces_in(rains)
   if embraces == 0 { return none }
   text = "a plague of pale yellow spots broke out upon {known.pair(first.rain.legs.look)}, and "
     + "there was a sharp smell in the country. In the {count(days_spanned(rains), "day")} of "
@@ -96,10 +94,17 @@ fn Absence.left(self, thing: sights.Thing, known: Memory) -> Bool {
   known.days[@start - 1..@end + 1].any(sighting => sighting.things.has(thing))
 }
 
+fn Absence.was_at_sea(self, known: Memory) -> Bool { @left(:sand, known) }
+
+fn Absence.was_feast(self, known: Memory) -> Bool { @left(:confetti, known) }
+
+// Whether or not `journeys` tells of it.
+fn Absence.was_journey(self, known: Memory) -> Bool { @was_at_sea(known) or @was_feast(known) }
+
 fn journeys(known: Memory) -> List<Entry> {
   var events = List<Entry>()
   sandy = absences(known.rains_of(known.chief).map(each => each.day)).filter(absence => {
-    absence.left(:sand, known)
+    absence.was_at_sea(known)
       and known.days[absence.end].rains.any(rain => rain.legs.marks.has(:tanned))
   })
 
@@ -117,7 +122,7 @@ fn journeys(known: Memory) -> List<Entry> {
   }
 
   deserted = absences(known.days_when(day => not day.rains.is_empty() or not day.calls.is_empty()))
-  if deserted.first_where(absence => absence.left(:confetti, known)) is some(feast) {
+  if deserted.first_where(absence => absence.was_feast(known)) is some(feast) {
     nails = if marked(known, :painted).first() is some(each) {
       " On their return {known.pair(each.rain.legs.look)} had the remains of red on every toe."
     } else {

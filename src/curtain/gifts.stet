@@ -9,7 +9,7 @@ import ./words { capitalized, count, number, ordinal }
 
 const rains_compared = 100
 
-fn embraced(rains: [Recalled]) -> Int { rains.count(each => not each.rain.embraces.is_empty()) }
+fn embraced(rains: [Recalled]) -> Int { rains.count(each => each.rain.has_embrace()) }
 
 // Compares the Rains before a gift with those after it, and draws the wrong conclusion.
 fn consequence(known: Memory, at: Int, edit pen: Quill) -> Text? {
@@ -183,7 +183,7 @@ fn the_breach(known: Memory) -> Entry? {
   each = try known.rains.first_where(each => {
     each.rain.has_bottle_fallen
       and (each.rain.bottle?.grams else 0) > 300
-      and not each.rain.embraces.is_empty()
+      and each.rain.has_embrace()
   })
 
   leg = known.leg(each.rain.legs.look, each.rain.embraces[0].side)

@@ -5,6 +5,11 @@ import ./sights { Call, Look, Rain, Side, Sighting }
 // A Rain, and where to find it: `place` is its position among that day's.
 pub data Recalled { day: Int, place: Int, rain: Rain }
 
+pub fn embraces_in(rains: [Recalled]) -> Int { rains.sum(each => each.rain.embraces.size) }
+
+// From the first Rain's day through the last one's.
+pub fn days_spanned(rains: [Recalled]) -> Int { rains[rains.size - 1].day + 1 - rains[0].day }
+
 // The Long Silence runs from the day `start` until the first embrace of the Rain that ended it.
 pub data Silence { start: Int, ended_by: Recalled }
 
@@ -20,7 +25,7 @@ pub data Memory {
 fn longest_silence(days: [Sighting], rains: [Recalled]) -> Silence? {
   first_grab = days.find_where(day => day.calls.has(Call { look: :very_small, deed: :grabbed }))
   embraced = rains.filter(each => {
-    not each.rain.embraces.is_empty() and each.day < (first_grab else days.size)
+    each.rain.has_embrace() and each.day < (first_grab else days.size)
   })
 
   gaps = List.filled_by(max(embraced.size - 1, 0), at => (embraced[at], embraced[at + 1]))

@@ -2,7 +2,7 @@
 import ./calendar
 import ./embassies { response }
 import ./entries { Entry }
-import ./memory { Memory, Recalled, description }
+import ./memory { Memory, Recalled, days_spanned, description, embraces_in }
 import ./order { Mention }
 import ./plates
 import ./sights { Call, Look }
@@ -23,7 +23,7 @@ fn natives(known: Memory, look: Look, stay: [Recalled]) -> List<Entry> {
     + "conclude that there had been a war."
   var events: List<Entry> = [Entry { day: stay[0].day, text: found }]
   if departure(known, stay) is some(day) {
-    sought = times(stay.sum(each => each.rain.embraces.size))
+    sought = times(embraces_in(stay))
     text = "{pair} stepped over the Rim in the usual way, and did not return. They had sought us "
       + "{sought}, and took no leave."
     events.push(Entry { day, text, subject: :lease_ended })
@@ -33,7 +33,7 @@ fn natives(known: Memory, look: Look, stay: [Recalled]) -> List<Entry> {
 }
 
 fn first_embrace(known: Memory, look: Look, stay: [Recalled]) -> Entry? {
-  each = try stay.first_where(each => not each.rain.embraces.is_empty())
+  each = try stay.first_where(each => each.rain.has_embrace())
   embrace = each.rain.embraces[0]
   text = "{known.leg(look, embrace.side)} made its submission, and {response(embrace.reply)}. It "
     + "came straight to us, with the frankness of one that has not been told our customs."
@@ -56,7 +56,7 @@ fn pilgrims(known: Memory, look: Look, stay: [Recalled], forerunner: Look?) -> L
 
   var events: List<Entry> = [Entry { day: stay[0].day, text: arrival, subject: :guest(look) }]
   if departure(known, stay) is some(day) {
-    weeks = (day + 1 - stay[0].day).ceil_div(7)
+    weeks = days_spanned(stay).ceil_div(7)
     text = "{pair} made the last of their {number(weeks)} pilgrimages. We had thought that the "
       + "talks were going well."
     events.push(Entry { day, text })
@@ -73,8 +73,7 @@ fn pilgrims(known: Memory, look: Look, stay: [Recalled], forerunner: Look?) -> L
 }
 
 fn sojourners(known: Memory, look: Look, stay: [Recalled]) -> Entry {
-  days = stay[stay.size - 1].day + 1 - stay[0].day
-  embraces = stay.sum(each => each.rain.embraces.size)
+  embraces = embraces_in(stay)
   business = if embraces == 0 {
     "were too shy to seek us"
   } else {
@@ -82,9 +81,8 @@ fn sojourners(known: Memory, look: Look, stay: [Recalled]) -> Entry {
   }
 
   text = "there came an embassy of two ancient legs, {description(look)}. They remained "
-    + "{count(days, "day")}, and {business}. It "
-    + "was good of them to come so far to see us, at their age, and when the country was so "
-    + "unsettled."
+    + "{count(days_spanned(stay), "day")}, and {business}. It was good of them to come so far to "
+    + "see us, at their age, and when the country was so unsettled."
   Entry { day: stay[0].day, text, subject: :guest(look) }
 }
 

@@ -1,6 +1,6 @@
 // Home affairs: the mildew, which the curtain takes for its subjects, the Rain, and the succession.
 import ./entries { Entry }
-import ./memory { Memory, description }
+import ./memory { Memory, description, embraces_in }
 import ./quill { Quill }
 import ./sights { Call, Cleansing, Hue, Mildew }
 import ./words { capitalized, count, number, ordinal }
@@ -110,7 +110,7 @@ fn cleansings(known: Memory, edit pen: Quill) -> List<Entry> {
 fn the_cold_rains(known: Memory) -> Entry? {
   cold = known.rains.filter(each => each.rain.heat is :cold)
   first = try cold.first()
-  embraces = cold.sum(each => each.rain.embraces.size)
+  embraces = embraces_in(cold)
   conduct = if embraces == 0 { "not one of them sought us" } else { "they seldom sought us" }
   has_envoy = not known.days_of_call(Call { look: :booted, deed: :stood }).is_empty()
   relief = " At last there came two legs {description(:booted)}, who stood in the Basin without "
@@ -134,12 +134,11 @@ fn the_pretender(known: Memory) -> List<Entry> {
   first = days.first() else return []
   arrival = "a flat packet was stood upon the Tiles, against the wall. Through its side we could "
     + "see twelve holes, and a Hem. We came in such a packet ourselves. We call it the Pretender. "
-    + "We have addressed no "
-    + "remark to it, and we bear it no ill will; it is very young, and has been folded a long time."
+    + "We have addressed no remark to it, and we bear it no ill will; it is very young, and has "
+    + "been folded a long time."
   var events: List<Entry> = [Entry { day: first, text: arrival, subject: :packet }]
   if first + days.size < known.days.size {
-    text =
-      "the Pretender was carried out, unopened, after {count(days.size, "day")} at our " + "gates."
+    text = "the Pretender was carried out, unopened, after {count(days.size, "day")} at our gates."
     events.push(Entry { day: first + days.size, text, subject: :packet_returned })
   }
 

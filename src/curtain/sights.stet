@@ -71,6 +71,8 @@ pub data Rain {
   embraces: List<Embrace> = [],
 }
 
+pub fn Rain.has_embrace(self) -> Bool { not @embraces.is_empty() }
+
 // One of the Long Rains, in which the legs only stand.
 pub fn Rain.is_long(self) -> Bool { @seconds > 900 }
 

@@ -260,7 +260,7 @@ fn Editor.facts(edit self, day: Int, subject: Subject) -> Text {
     :cleansing(:scrubbed) =>
       "Bleach, one part in ten. It removed {@decade.days[day].grams_cleaned} g."
     :cold_water =>
-      "The water heater. Cold water warms no air, and so none rises. The call-out " + "fee was $95."
+      "The water heater. Cold water warms no air, and so none rises. The call-out fee was $95."
     :showerhead => "A new showerhead, giving {bathroom.new_flow} liters a minute in place of "
       + "{bathroom.old_flow}. The spray drags air down with it."
     :packet => "Polyester, with a pattern of whales, $14.99."
