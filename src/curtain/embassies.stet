@@ -144,28 +144,18 @@ fn the_silence(known: Memory) -> List<Entry> {
   [Entry { day: start, text: silence, subject: :silence(days) }, told(next, end, further_reason)]
 }
 
-// `others` are the other events of the decade, whose days are left to them.
-pub fn chronicle(known: Memory, others: [Entry], edit pen: Quill) -> List<Entry> {
-  embraced = known.rains.filter(each => each.rain.has_embrace())
-  first = embraced.first() else return []
-  var events = [the_first(known, first)] + the_silence(known)
+// The embassies so far, and the Rains with an embrace that are still free to be told of.
+type Register { events: List<Entry> = [], untold: List<Recalled> }
 
-  // No day is told of twice.
-  var untold = embraced.filter(each => not others.any(event => event.day == each.day))
-  untold.retain(each => not events.any(event => event.day == each.day))
-  if untold.max_by(each => each.rain.embraces.size) is some(busy) and busy.rain.embraces.size > 2 {
-    events.push(the_busiest(known, busy))
-  }
+// No day is told of twice.
+fn Register.add(edit self, take event: Entry) {
+  @untold.retain(each => each.day != event.day)
+  @events.push(event)
+}
 
-  untold.retain(each => not events.any(event => event.day == each.day))
-  for year in 1..=calendar.years {
-    of_year = embraced.filter(each => calendar.year(each.day) == year)
-    greatest = of_year.max_by(each => longest(each.rain).seconds) else continue
-    if untold.has(greatest) { events.push(the_greatest(known, greatest, edit pen)) }
-  }
-
-  // These are spread over the decade, by looking for each in different years.
-  untold.retain(each => not events.any(event => event.day == each.day))
+// These are spread over the decade, by looking for each in different years.
+fn curiosities(known: Memory, untold: [Recalled]) -> List<Entry> {
+  var events = List<Entry>()
   single = untold.filter(each => each.rain.embraces is [only] and only.seconds >= whole_embrace)
   warm = single.filter(each => each.rain.heat is :scalding and calendar.year(each.day) <= 3)
   if warm.min_by(each => each.rain.embraces[0].seconds) is some(each) {
@@ -185,4 +175,28 @@ pub fn chronicle(known: Memory, others: [Entry], edit pen: Quill) -> List<Entry>
 
   if rivalry is some(each) { events.push(the_rivalry(known, each)) }
   events
+}
+
+// `others` are the other events of the decade, whose days are left to them.
+pub fn chronicle(known: Memory, others: [Entry], edit pen: Quill) -> List<Entry> {
+  embraced = known.rains.filter(each => each.rain.has_embrace())
+  first = embraced.first() else return []
+  var register = Register {
+    untold: embraced.filter(each => not others.any(event => event.day == each.day)),
+  }
+
+  register.add(the_first(known, first))
+  for event in the_silence(known) { register.add(event) }
+  if register.untold.max_by(each => each.rain.embraces.size) is some(busy)
+      and busy.rain.embraces.size > 2 {
+    register.add(the_busiest(known, busy))
+  }
+
+  for year in 1..=calendar.years {
+    of_year = embraced.filter(each => calendar.year(each.day) == year)
+    greatest = of_year.max_by(each => longest(each.rain).seconds) else continue
+    if register.untold.has(greatest) { register.add(the_greatest(known, greatest, edit pen)) }
+  }
+
+  register.events + curiosities(known, register.untold)
 }
