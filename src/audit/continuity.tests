@@ -1,9 +1,8 @@
 // Reads a book from front to back with no record beside it, as its reader does, and checks that it
 // doesn't contradict itself.
 import /src/curtain/annals { Passage }
-import /src/curtain/sights {
-  Bottle, Color, Embrace, Legs, Mark, Rain, Remedy, Side, Sighting, Thing,
-}
+import /src/curtain/made_up { days_of, kick, plain }
+import /src/curtain/sights { Bottle, Color, Embrace, Legs, Rain, Remedy, Side, Sighting, Thing }
 import ./reading { legs_named, words_of }
 import ./record { Audit }
 
@@ -64,9 +63,6 @@ fn book_of(take days: List<Sighting>, wording: Int = 0) -> List<Passage> {
   annals.write(days, u64(wording)).flat_map(chapter => chapter.passages)
 }
 
-const plain = Rain { legs: Legs { look: :long } }
-const kick = Embrace { side: :left, seconds: 8, reply: :kicked }
-
 test "whenever a gift is made, the legs aren't said to seek the curtain in the Silence" {
   (remedy, given, wording) = (each(Remedy.all), each(6..24), each(0..3))
 
@@ -84,10 +80,6 @@ test "whenever a gift is made, the legs aren't said to seek the curtain in the S
   passages = book_of(days, wording)
   expect passages.count(each => each.subject == :remedy(remedy)) == 1
   check_attentions(passages)
-}
-
-fn days_marked(how_many: Int, take marks: List<Mark>) -> List<Sighting> {
-  List.filled(how_many, Sighting { rains: [Rain { legs: Legs { look: :long, marks } }] })
 }
 
 // Something that's told, from each of the curtain's chronicles.
@@ -111,8 +103,7 @@ fn befall(edit today: Sighting, happening: Happening, side: Side) {
 
 test "whatever else happens on the day that the robe comes off is told after that" {
   side = each(Side.all)
-  var days =
-    days_marked(10, []) + days_marked(42, [:bagged(side)]) + days_marked(9, [:wasted(side)])
+  var days = days_of(10) + days_of(42, [:bagged(side)]) + days_of(9, [:wasted(side)])
   for happening in [each(Happening.all), each(Happening.all)] {
     befall(edit days[52], happening, side)
   }
@@ -127,16 +118,16 @@ test "a leg comes back without the robe just if it was on a journey since the ro
   (trace, has_been_to_sea) = (each(Thing.sand, Thing.confetti), each(false, true))
   (days_missed, days_seen_bare) = (each(0..3), each(0..3))
   journey = List.filled(7, Sighting {})
-  var days = days_marked(5, [])
+  var days = days_of(5)
   if has_been_to_sea {
-    days += journey + days_marked(5, [:tanned])
+    days += journey + days_of(5, [:tanned])
     days[12].things.push(:sand)
   }
 
-  days += days_marked(42, [:bagged(:left)]) + List.filled(days_missed, Sighting {})
-  days += days_marked(days_seen_bare, [:wasted(:left)])
+  days += days_of(42, [:bagged(:left)]) + List.filled(days_missed, Sighting {})
+  days += days_of(days_seen_bare, [:wasted(:left)])
   trace_day = if trace is :sand { days.size + journey.size } else { days.size - 1 }
-  days += journey + days_marked(9, [:wasted(:left), :tanned])
+  days += journey + days_of(9, [:wasted(:left), :tanned])
   days[trace_day].things.push(trace)
 
   account = if days_seen_bare == 0 {

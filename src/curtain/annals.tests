@@ -1,4 +1,5 @@
-import ./sights { Bottle, Embrace, Legs, Rain }
+import ./made_up { kick, told }
+import ./sights { Bottle, Legs, Rain }
 
 const great_day = 70
 
@@ -6,7 +7,6 @@ const great_day = 70
 type Happening = nothing | embrace | breach
 
 fn rain(look: sights.Look, happening: Happening = :nothing) -> Rain {
-  kick = Embrace { side: :left, seconds: 8, reply: :kicked }
   Rain {
     legs: Legs { look },
     bottle: Bottle { color: :red, grams: 400 },
@@ -25,8 +25,7 @@ fn great_entries(earlier: [Int], elder: Happening, newcomer: Happening) -> List<
   })
 
   days[great_day].rains = [rain(:long, elder), rain(:furred, newcomer)]
-  var pen = Quill.new(1)
-  gather(Memory.new(days), edit pen).filter(event => event.day == great_day)
+  told(days, gather).filter(event => event.day == great_day)
 }
 
 // Some of these meetings of reasons are too rare for the audit's books to have them.
@@ -66,8 +65,8 @@ test "a day's embraces are told in the order in which they happened, and after t
 
 test "the first embrace keeps its plate, with no tower standing, whatever else it's told for" {
   events = great_entries([], each(Happening.all), each(Happening.embrace, Happening.breach))
-  [told] = events.filter(event => event.plate?.occasion == :first_embrace)
+  [entry] = events.filter(event => event.plate?.occasion == :first_embrace)
     else panic("one entry has the plate")
-  expect told.text.contains("for the first time")
-  expect told.plate?.embraced == :left and told.plate?.tower is none
+  expect entry.text.contains("for the first time")
+  expect entry.plate?.embraced == :left and entry.plate?.tower is none
 }

@@ -1,21 +1,13 @@
-import ./sights { Embrace, Legs, Rain, Sighting }
-
-const plain = Rain { legs: Legs { look: :long } }
+import ./made_up { kick, plain, told }
+import ./sights { Rain, Sighting }
 
 fn with_bottle(color: Color, grams: Int) -> Sighting {
   Sighting { rains: [Rain { ..plain, works: [:bottle], bottle: Bottle { color, grams } }] }
 }
 
-fn told(days: List<Sighting>) -> List<Entry> {
-  var pen = Quill.new(1)
-  chronicle(Memory.new(days), edit pen)
-}
-
 test "a gift is recorded once, with the embraces before and after it" {
-  embraced_rain = Rain { ..plain, embraces: [Embrace { side: :left, seconds: 8, reply: :kicked }] }
-  events = told(
-    List.filled(5, Sighting { rains: [embraced_rain] }) + List.filled(9, with_bottle(:amber, 400))
-  )
+  before = List.filled(5, Sighting { rains: [Rain { ..plain, embraces: [kick] }] })
+  events = told(before + List.filled(9, with_bottle(:amber, 400)), chronicle)
   expect events.map(event => (event.day, event.subject)) == [(5, :remedy(:bottle))]
   expect events[0].text.contains("a tower, amber in color")
   expect (events[0].aftermath else "").contains(
@@ -42,14 +34,14 @@ test "the first three falls of long lines are told, and count their Houses' earl
 }
 
 test "magnets are mourned when they go, and not before they come" {
-  events = told([0, 3, 3, 2, 0, 0].map(magnets => Sighting { magnets }))
+  events = told([0, 3, 3, 2, 0, 0].map(magnets => Sighting { magnets }), chronicle)
   expect events.map(event => (event.day, event.subject))
     == [(3, :magnet_lost), (4, :magnets_removed)]
 }
 
 test "the clothespin's absence is counted from when it left" {
   states = [sights.PinState.away, :present, :away, :away, :present, :broken, :broken]
-  events = told(states.map(pin => Sighting { pin }))
+  events = told(states.map(pin => Sighting { pin }), chronicle)
   expect events.map(event => (event.day, event.subject)) == [(2, :pin_borrowed), (5, :pin_broken)]
   expect events[0].text.contains("gone two days")
 }

@@ -1,4 +1,4 @@
-import ./sights { Embrace, Legs, Rain, Sighting }
+import ./made_up { days_of, kick }
 
 // Has every section tell of these days, last section first, and gives each entry its section's
 // name.
@@ -30,11 +30,9 @@ test "an embrace is told where its last reason would be, unless a later embrace 
 
 // The Silence begins on day 10, and is ended on day 20.
 fn with_silence() -> Memory {
-  kick = Embrace { side: :left, seconds: 8, reply: :kicked }
-  Memory.new(List.filled_by(30, day => {
-    embraces: List<Embrace> = if 10 <= day < 20 { [] } else { [kick] }
-    Sighting { rains: [Rain { legs: Legs { look: :long }, embraces }] }
-  }))
+  var days = days_of(30)
+  for day in [9, 20] { days[day].rains[0].embraces.push(kick) }
+  Memory.new(days)
 }
 
 test "each mention is in the Silence from its own first day through the day that ends it" {

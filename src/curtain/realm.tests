@@ -1,16 +1,13 @@
-import ./sights { Legs, Rain, Sighting }
-
-fn told(take days: List<Sighting>) -> List<Entry> {
-  var pen = Quill.new(1)
-  chronicle(Memory.new(days), edit pen)
-}
+import ./made_up { plain, told }
+import ./sights { Rain, Sighting }
 
 test "the mildew that's mourned is the one that was there the day before" {
-  events = told([
+  days: List<Sighting> = [
     Sighting { mildew: Mildew { hue: :pink, extent: 20 } },
     Sighting { mildew: Mildew { hue: :pink, extent: 620 } },
     Sighting { mildew: Mildew { hue: :gray, extent: 0 }, cleansing: :laundered },
-  ])
+  ]
+  events = told(days, chronicle)
   expect events.map(event => (event.day, event.subject))
     == [(1, :mildew(:pink)), (2, :cleansing(:laundered))]
   expect events[1].text.contains("the Pink, who had held six parts in ten")
@@ -18,16 +15,16 @@ test "the mildew that's mourned is the one that was there the day before" {
 
 test "a packet that goes is reported, and one that stays is in the last word" {
   waiting = Sighting { things: [:packet] }
-  expect told([waiting, waiting, Sighting {}]).map(event => event.subject)
+  expect told([waiting, waiting, Sighting {}], chronicle).map(event => event.subject)
     == [:packet, :packet_returned]
-  expect told([Sighting {}, waiting]).map(event => event.subject) == [:packet]
+  expect told([Sighting {}, waiting], chronicle).map(event => event.subject) == [:packet]
   expect last_word(Memory.new([waiting])).contains("The packet still stands")
   expect not last_word(Memory.new([waiting, Sighting {}])).contains("packet")
 }
 
 test "cold Rains are counted, and no plumber is invented" {
-  cold = Sighting { rains: [Rain { legs: Legs { look: :long }, heat: :cold }] }
-  text = told([cold, cold])[0].text
+  cold = Sighting { rains: [Rain { ..plain, heat: :cold }] }
+  text = told([cold, cold], chronicle)[0].text
   expect text.contains("we counted two") and not text.contains("priests")
 }
 
