@@ -1,3 +1,4 @@
+import /src/audit/record { window_shut }
 import /src/curtain/entries
 import /src/world/diary { Diary }
 import ./edition
@@ -72,10 +73,9 @@ fn check_embraces(passages: [annals.Passage], decade: bathroom.Decade) {
     taken = decade.days[passage.day].bathings[place].shower
     expect taken.has_contact()
     great += 1
-    var editor = Editor.new(decade), shut = copy taken
-    shut.conditions.window_cm = 0
+    var editor = Editor.new(decade)
     is_blamed = editor.note(passage.day, :embrace(place)).contains("in a wind of")
-    expect is_blamed == not shut.has_contact()
+    expect is_blamed == not window_shut(taken).has_contact()
     if is_blamed { windows += 1 }
   }
 

@@ -3,11 +3,7 @@ import /src/book { Year }
 import /src/editor/footnotes { Editor }
 import ./notes
 import ./reckonings { ordinals }
-import ./record { Audit, Printed }
-
-fn blocks_of(page: Str) -> List<Text> {
-  page.split_text("\n\n").map(block => block.words().list().join(" "))
-}
+import ./record { Audit, Printed, blocks_of }
 
 // `number` is that of its footnote.
 data Paragraph { text: Text, number: Int? = none, note: Text? = none }

@@ -1,7 +1,7 @@
 // The editor's figures, read off their own axes and checked against the record.
 import /src/edition
 import /src/world/shower { Shower }
-import ./record { Audit }
+import ./record { Audit, window_shut }
 import ./viewing { Element, View, saved }
 import ./reading
 
@@ -46,11 +46,6 @@ fn check_run(run: View, taken: Shower) {
     expect time.has_at(x, start) and band.number("width") > 0
     expect time.has_at(x + band.number("width"), start + embraces[at].seconds)
   }
-}
-
-fn window_shut(take taken: Shower) -> Shower {
-  taken.conditions.window_cm = 0
-  taken
 }
 
 fn check_first_embrace(audit: Audit, view: View) {

@@ -1,10 +1,10 @@
-// The footnotes. Each replay is set up afresh here, without the editor's helpers.
+// The footnotes. The audit sets up each replay for itself, without the editor's helpers.
 import time
 import /src/curtain/sights { Remedy }
 import /src/editor/causes { Cause }
 import /src/editor/footnotes { Editor }
 import /src/world/shower { Shower }
-import ./record { Audit, Dated, Printed, contacts_in, date_of }
+import ./record { Audit, Dated, Printed, contacts_in, date_of, window_shut }
 import ./things { is_in_use }
 
 fn numerals(note: Str) -> List<Int> {
@@ -20,7 +20,7 @@ fn is_spared(taken: Shower) -> Bool { taken.run().embraces.size == 0 }
 // NOTES.md's suspects, in its order.
 fn true_cause(taken: Shower) -> Cause? {
   var replays = List.filled(6, taken)
-  replays[0].conditions.window_cm = 0
+  replays[0] = window_shut(taken)
   replays[1].conditions.door_swings_at = none
   if taken.stance.bagged is not none { replays[2].stance.gap += 40 }
   replays[3].conditions.liters_per_minute = 9
@@ -51,9 +51,7 @@ fn measure(note: Str, unit: Str) -> Int? {
 // Some embrace may survive the shutting of the window, without being the one that's told of. So a
 // note that lets an open window off has to say what would have been left.
 fn check_acquittal(note: Str, taken: Shower) {
-  var shut = copy taken
-  shut.conditions.window_cm = 0
-  left = shut.run().embraces
+  left = window_shut(taken).run().embraces
   expect (if note.contains("once") { 1 } else { measure(note, "times") else 0 }) == left.size
   expect measure(note, "second") == left.map(embrace => embrace.seconds).max()
 }
@@ -117,12 +115,7 @@ fn check_trial_note(audit: Audit, note: Str, remedy: Remedy) {
 }
 
 fn check_last_note(audit: Audit, note: Str) {
-  if_shut = audit.showers.count(each => {
-    var shut = copy each.bathing.shower
-    shut.conditions.window_cm = 0
-    not is_spared(shut)
-  })
-
+  if_shut = audit.showers.count(each => not is_spared(window_shut(each.bathing.shower)))
   expect numerals(note) == [contacts_in(audit.showers), audit.showers.size, if_shut]
 }
 

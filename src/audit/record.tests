@@ -8,6 +8,7 @@ import /src/curtain/sights { Deed, Look, Side }
 import /src/world/bathroom { Bathing, Decade }
 import /src/world/diary { Span, Upheaval }
 import /src/world/household { Role }
+import /src/world/shower { Shower }
 
 // A paragraph and its footnote as they were printed, and the day and subject that it's filed under.
 pub data Printed { day: Int, subject: Subject?, text: Text, note: Text? }
@@ -32,9 +33,14 @@ pub fn year_of(day: Int) -> Int {
   date.year - if date.month >= 3 { 2013 } else { 2014 }
 }
 
+// A page's headings, paragraphs and footnotes, each on one line.
+pub fn blocks_of(page: Str) -> List<Text> {
+  page.split_text("\n\n").map(block => block.words().list().join(" "))
+}
+
 // Also checks that the page has the curtain's words and no others, with each note under its mark.
 fn read_back(page: Str, chapters: [Chapter]) -> List<Printed> {
-  blocks = page.split_text("\n\n").map(block => block.words().list().join(" "))
+  blocks = blocks_of(page)
   var printed = List<Printed>(), at = 2, notes = 0
   for chapter in chapters {
     if chapter.age is some(age) {
@@ -133,6 +139,12 @@ pub fn embraces_in(showers: [Dated]) -> Int {
 
 pub fn contacts_in(showers: [Dated]) -> Int {
   showers.count(each => each.bathing.outcome.embraces.size > 0)
+}
+
+// The tests' own replay. It mustn't use the editor's `but_for`, which it checks.
+pub fn window_shut(take taken: Shower) -> Shower {
+  taken.conditions.window_cm = 0
+  taken
 }
 
 pub fn Audit.days_of_call(self, look: Look, deed: Deed) -> List<Int> {
