@@ -10,6 +10,7 @@ import ./people
 import ./plates
 import ./reckonings
 import ./record { Audit }
+import ./silence
 import ./things
 import ./titles
 
@@ -19,7 +20,7 @@ fn check_book(seed: u64) {
   reckonings.check_presence(audit)
   reckonings.check_reckonings(audit)
   embraces.check_embraces(audit)
-  embraces.check_silence(audit)
+  silence.check_silence(audit)
   people.check_people(audit)
   things.check_things(audit)
   titles.check_titles(audit)

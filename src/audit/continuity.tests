@@ -4,26 +4,7 @@ import /src/curtain/annals { Passage }
 import /src/curtain/made_up { days_of, kick, plain }
 import /src/curtain/sights { Bottle, Color, Embrace, Legs, Rain, Remedy, Side, Sighting, Thing }
 import ./reading { legs_named, words_of }
-import ./record { Audit }
-
-const constancy = ["continued undiminished", "no less than before", "cool their regard"]
-
-fn speaks_of_constancy(text: Str) -> Bool { constancy.any(phrase => text.contains(phrase)) }
-
-fn position(passages: [Passage], phrase: Str) -> Int {
-  passages.find_where(each => each.text.contains(phrase)) else panic("the book doesn't say so")
-}
-
-// A gift with no tally says that the legs were constant, unless the Silence is too near. So a new
-// way of saying it fails here until it's listed.
-fn check_attentions(passages: [Passage]) {
-  began = passages[position(passages, "began the Long Silence")].day
-  ended = passages[position(passages, "Long Silence was ended")].day
-  for each in passages {
-    has_no_tally = each.subject is some(:remedy(_)) and not each.text.contains("Rains before this")
-    expect speaks_of_constancy(each.text) == (has_no_tally and not (began - 1 <= each.day <= ended))
-  }
-}
+import ./record { Audit, book_of, position }
 
 // The robed leg does nothing until it's out of the robe, which is the first thing told of that day.
 fn check_robe(passages: [Passage]) {
@@ -51,35 +32,9 @@ fn check_houses(passages: [Passage]) {
 }
 
 pub fn check_continuity(audit: Audit) {
-  passages = audit.chapters.flat_map(chapter => chapter.passages)
-  check_attentions(passages)
+  passages = audit.passages()
   check_robe(passages)
   check_houses(passages)
-}
-
-// These mistakes are too rare in real decades for the audit's seeds to be sure of meeting them, so
-// the tests also have the curtain write about days that are made up.
-fn book_of(take days: List<Sighting>, wording: Int = 0) -> List<Passage> {
-  annals.write(days, u64(wording)).flat_map(chapter => chapter.passages)
-}
-
-test "whenever a gift is made, the legs aren't said to seek the curtain in the Silence" {
-  (remedy, given, wording) = (each(Remedy.all), each(6..24), each(0..3))
-
-  // The Silence begins on day 10, and is ended on day 20.
-  days = List.filled_by(60, day => {
-    var rain = Rain { ..plain, embraces: if day == 9 or day >= 20 { [kick] } else { [] } }
-    if day >= given {
-      rain.works = [remedy]
-      if remedy is :bottle { rain.bottle = Bottle { color: :red, grams: 400 } }
-    }
-
-    Sighting { rains: [rain] }
-  })
-
-  passages = book_of(days, wording)
-  expect passages.count(each => each.subject == :remedy(remedy)) == 1
-  check_attentions(passages)
 }
 
 // Something that's told, from each of the curtain's chronicles.
@@ -155,18 +110,6 @@ test "no House falls twice with no restoration told, whatever the reigns" (reign
   }
 
   check_houses(book_of(days))
-}
-
-test "a gift in or beside the Silence keeps its footnote, and says nothing of attentions" {
-  set_time_limit(120s)
-  (seed, gift) = each(
-    (u64(471), "brought us tribute"),
-    (20604, "fortified us"),
-    (954, "fortified us"),
-    (22826, "wetted our Hem"),
-  )
-  told = Audit.new(seed).only_one_saying(gift)
-  expect told.note is not none and not speaks_of_constancy(told.text)
 }
 
 test "the leg puts off the robe before it's embraced, or smooths the Hem, on the same day" {

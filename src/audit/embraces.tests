@@ -1,12 +1,11 @@
-// The great embraces: who had each, for how long, what they did, and why it's called great.
+// The great embraces: who had each, for how long, what they did, and why it's called great. The
+// Long Silence itself is in silence.tests.
 import /src/curtain/sights { Embrace }
 import /src/curtain/words
 import /src/world/bathroom
 import /src/world/diary
 import ./reading { figure_after, figure_of, legs_named }
-import ./record { Audit, Dated, year_of }
-
-fn has_contact(shower: Dated) -> Bool { shower.bathing.outcome.embraces.size > 0 }
+import ./record { Audit, Dated, has_contact, year_of }
 
 // Whether this leg had been embraced on an earlier day.
 fn had_before(audit: Audit, shower: Dated, embrace: Embrace) -> Bool {
@@ -143,52 +142,6 @@ pub fn check_embraces(audit: Audit) {
     ) else continue
     expect audit.printed.any(each => each.day == greatest.day)
   }
-}
-
-const tallies = ["for comfort", "of their affliction", "days, and sought us", "of as many after"]
-
-// A tally of embraces says that they came after the Silence just if it opens in the Silence.
-fn check_tallies(audit: Audit, first_day: Int, last_day: Int) {
-  for each in audit.printed {
-    is_tally = tallies.any(phrase => each.text.contains(phrase))
-      and not each.text.contains("of as many after, none")
-    is_gift_told_first = each.subject is some(:remedy(_)) and each.day == first_day
-    expect each.text.contains("after the Long Silence")
-      == (is_tally and first_day <= each.day <= last_day and not is_gift_told_first)
-  }
-}
-
-// The Long Silence is the longest run of days without an embrace, up to the child's first grab.
-pub fn check_silence(audit: Audit) {
-  began = audit.only_one_saying("began the Long Silence")
-  ended = audit.only_one_saying("Long Silence was ended")
-  showers = audit.showers_between(began.day, ended.day)
-  expect figure_of(began.text, "day") == ended.day - began.day
-  expect figure_of(began.text, "Rain") == showers.size
-  expect not showers.any(each => has_contact(each))
-
-  // A reader goes by the page, where nothing between these two paragraphs may be an embrace.
-  (some(start), some(end)) =
-    (audit.printed.find(began), audit.printed.find(ended)) else panic("both were printed")
-  expect not audit.printed[start..end].any(each => each.subject is some(:embrace(_)))
-  check_tallies(audit, began.day, ended.day)
-
-  first_grab = audit.days_of_call(:very_small, :grabbed)[0]
-  days =
-    audit.showers_between(0, first_grab).filter(each => has_contact(each)).map(each => each.day)
-  expect days.has(began.day - 1) and days.has(ended.day)
-  for at in 1..days.size { expect days[at] - days[at - 1] - 1 <= ended.day - began.day }
-}
-
-test "a tally that opens in the Silence says that its embraces came after it" {
-  (seed, tally) = each(
-    (u64(7), "came to us for comfort four times"),
-    (271, "they sought us thirty-four times"),
-    (179, "of as many after, one"),
-  )
-  audit = Audit.new(seed)
-  expect audit.saying("{tally}, but only after the Long Silence had ended.").size == 1
-  check_silence(audit)
 }
 
 test "a leg that has never been embraced doesn't take the curtain back" {

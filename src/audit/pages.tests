@@ -62,7 +62,7 @@ pub fn check_page(audit: Audit, files: [edition.File]) {
   expect unbroken(saved(files, "annals.html")) == marked.map(word => copy word)
 
   var plates = 0, notes = 0
-  for passage in audit.chapters.flat_map(chapter => chapter.passages) {
+  for passage in audit.passages() {
     if passage.subject is not none { notes += 1 }
     plate = passage.plate else continue
     plates += 1

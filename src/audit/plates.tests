@@ -69,7 +69,7 @@ fn check_plate(audit: Audit, plate: Plate, moment: Scene) {
 
 pub fn check_plates(audit: Audit, files: [edition.File]) {
   var occasions = List<Occasion>()
-  for passage in audit.chapters.flat_map(chapter => chapter.passages) {
+  for passage in audit.passages() {
     plate = passage.plate else continue
     moment = scene(audit, plate.occasion)
     expect passage.day == moment.day and passage.text.contains(moment.phrase)

@@ -2,9 +2,9 @@
 // record, and never from what the curtain or the editor made of it.
 import time
 import /src/book
-import /src/curtain/annals { Chapter }
+import /src/curtain/annals { Chapter, Passage }
 import /src/curtain/entries { Subject }
-import /src/curtain/sights { Deed, Look, Side }
+import /src/curtain/sights { Deed, Look, Side, Sighting }
 import /src/world/bathroom { Bathing, Decade }
 import /src/world/diary { Span, Upheaval }
 import /src/world/household { Role }
@@ -86,6 +86,18 @@ pub fn Audit.worded(take decade: Decade, seed: u64) -> Audit {
   Audit { decade, showers, chapters, printed, page }
 }
 
+pub fn Audit.passages(self) -> List<Passage> { @chapters.flat_map(chapter => chapter.passages) }
+
+// Some mistakes are too rare in real decades for the audit's seeds to be sure of meeting them, so
+// the curtain also writes about days that are made up. Such a book has no record and no footnotes.
+pub fn book_of(take days: List<Sighting>, wording: Int = 0) -> List<Passage> {
+  annals.write(days, u64(wording)).flat_map(chapter => chapter.passages)
+}
+
+pub fn position(passages: [Passage], phrase: Str) -> Int {
+  passages.find_where(each => each.text.contains(phrase)) else panic("the book doesn't say so")
+}
+
 pub fn Audit.saying(self, phrase: Str) -> List<Printed> {
   @printed.filter(each => each.text.contains(phrase))
 }
@@ -137,9 +149,9 @@ pub fn embraces_in(showers: [Dated]) -> Int {
   showers.sum(each => each.bathing.outcome.embraces.size)
 }
 
-pub fn contacts_in(showers: [Dated]) -> Int {
-  showers.count(each => each.bathing.outcome.embraces.size > 0)
-}
+pub fn has_contact(shower: Dated) -> Bool { shower.bathing.outcome.embraces.size > 0 }
+
+pub fn contacts_in(showers: [Dated]) -> Int { showers.count(each => has_contact(each)) }
 
 // The tests' own replay. It mustn't use the editor's `but_for`, which it checks.
 pub fn window_shut(take taken: Shower) -> Shower {
