@@ -10,6 +10,7 @@ import ./people
 import ./plates
 import ./reckonings
 import ./record { Audit }
+import ./robe
 import ./silence
 import ./things
 import ./titles
@@ -22,6 +23,7 @@ fn check_book(seed: u64) {
   embraces.check_embraces(audit)
   silence.check_silence(audit)
   people.check_people(audit)
+  robe.check_robe(audit)
   things.check_things(audit)
   titles.check_titles(audit)
   hindsight.check_hindsight(audit)

@@ -1,8 +1,8 @@
-// Who came and went, and what befell them.
+// Who came and went, and what befell them. The leg in the bag is in robe.tests.
 import /src/curtain/sights { Look }
 import /src/world/diary { Span }
 import /src/world/household { Pet, Role }
-import ./reading { figure_after, figure_of, legs_named }
+import ./reading { figure_after, figure_of }
 import ./record { Audit, days_spanned, embraces_in }
 
 // Words that the curtain uses of one look alone.
@@ -55,26 +55,6 @@ fn check_guests(audit: Audit) {
 
   weekday = audit.showers_of(:partner).first_where(each => record.date_of(each.day).weekday() < 6)
   expect (audit.told_on(:moved_in, weekday?.day) else "").contains(audit.pair(:partner))
-}
-
-fn check_bag(audit: Audit) {
-  injury = audit.decade.home.injury
-  (hurt, sound) = (audit.leg(injury.role, injury.side), audit.leg(injury.role, injury.side.other()))
-  showers = audit.showers_during(:plaster).filter(each => each.bathing.role == injury.role)
-  robed = audit.told_on(:bag, injury.span.start) else ""
-  expect legs_named(robed) == [hurt, sound]
-  expect (figure_after(robed, "for comfort") else 0) == embraces_in(showers)
-
-  after = audit.showers_of(injury.role).first_where(each => each.day >= injury.span.end)
-  unrobed = audit.told_on(:bag_removed, after?.day) else ""
-  expect legs_named(unrobed) == [hurt] and figure_of(unrobed, "day") == 42
-
-  has_traveled = audit.decade.home.diary.episodes.any(episode => {
-    episode.upheaval.is_journey() and injury.span.end <= episode.span.start < (after?.day else 0)
-  })
-
-  expect unrobed.contains("came back from a journey without the robe") == has_traveled
-  expect ["put off the robe", "pale"].all(phrase => unrobed.contains(phrase) != has_traveled)
 }
 
 fn check_marks(audit: Audit) {
@@ -174,7 +154,6 @@ pub fn check_people(audit: Audit) {
   expect audit.only_one_saying("Chief among them").text.contains(audit.looks(:tenant))
   check_lodger(audit)
   check_guests(audit)
-  check_bag(audit)
   check_marks(audit)
   check_journeys(audit)
   check_birth(audit)
