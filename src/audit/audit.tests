@@ -1,9 +1,9 @@
 // Checks what a printed book says against what happened.
 import /src/edition
-import ./continuity
 import ./embraces
 import ./figures
 import ./hindsight
+import ./houses
 import ./notes
 import ./pages
 import ./people
@@ -25,9 +25,9 @@ fn check_book(seed: u64) {
   people.check_people(audit)
   robe.check_robe(audit)
   things.check_things(audit)
+  houses.check_houses(audit)
   titles.check_titles(audit)
   hindsight.check_hindsight(audit)
-  continuity.check_continuity(audit)
   notes.check_notes(audit)
 
   files = edition.illustrated(audit.chapters, audit.decade, seed)

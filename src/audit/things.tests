@@ -1,10 +1,11 @@
-// The countermeasures, the mildew, the plumbing and the replacement curtain.
+// The countermeasures, the mildew, the plumbing and the replacement curtain. The Houses of
+// bottles are in houses.tests.
 import /src/curtain/sights { Cleansing, Remedy }
 import /src/curtain/words
 import /src/world/bathroom { Day }
 import /src/world/defenses { Defenses }
-import ./reading { figure_after, figure_of, legs_named, regnal_number }
-import ./record { Audit, Dated, contacts_in, embraces_in }
+import ./reading { figure_after, figure_of, legs_named }
+import ./record { Audit, contacts_in, embraces_in }
 
 pub fn is_in_use(remedy: Remedy, held: Defenses) -> Bool {
   match remedy {
@@ -45,56 +46,6 @@ fn check_gift(audit: Audit, remedy: Remedy) {
   if after < before {
     expect figure_after(text, "Of the") == span and figure_after(text, "before this,") == before
     expect (figure_after(text, "of as many after,") else 0) == after
-  }
-}
-
-// How many bottles of a color these showers had. One that's lighter than the last is the same.
-fn bottles_of(color: sights.Color, on_hem: [Dated]) -> Int {
-  var bottles = 0, last: Int? = none
-  for each in on_hem {
-    grams = each.bathing.shower.defenses.bottle_grams
-    is_counted = each.bathing.shampoo == color
-    if is_counted and not (last is some(had) and grams <= had) { bottles += 1 }
-    last = if is_counted { grams } else { none }
-  }
-
-  bottles
-}
-
-// A tower that's gone stays gone, so a reader only ever sees a House's numbers rise.
-fn check_reigns(audit: Audit) {
-  for color in sights.Color.all {
-    house = words.capitalized(color.name)
-    reigns = audit.printed.filter_map(each => {
-      if each.text.contains("House of {house} failed") {
-        figure_after(each.text, "seen no more.")
-      } else {
-        regnal_number(each.text, house)
-      }
-    })
-
-    for at in 1..reigns.size { expect reigns[at - 1] < reigns[at] }
-  }
-}
-
-// A House reigns for as long as its color is on the hem.
-fn check_brands(audit: Audit) {
-  on_hem = audit.showers.filter(each => each.bathing.shower.defenses.bottle_grams > 0)
-  runs = on_hem.chunks_by(each => each.bathing.shampoo)
-  for entry in audit.printed.filter(each => each.subject is some(:new_brand(_))) {
-    text = entry.text.lower_ascii()
-    at = runs.find_where(run => run[0].day == entry.day) else panic("no House began on that day")
-    (fallen, risen) = (runs[at - 1][0].bathing.shampoo, runs[at][0].bathing.shampoo)
-    is_restored = runs[..at].any(run => run[0].bathing.shampoo == risen)
-    coming = if is_restored { "was restored" } else { "came to the hem" }
-    expect text.contains("house of {risen.name} {coming}")
-
-    towers = bottles_of(fallen, on_hem[..runs[..at].sum(run => run.size)])
-    if text.contains("house of {fallen.name} failed") {
-      expect figure_after(text, "seen no more.") == towers
-    } else {
-      expect regnal_number(text, fallen.name) == towers
-    }
   }
 }
 
@@ -189,15 +140,9 @@ fn check_packet(audit: Audit) {
 
 pub fn check_things(audit: Audit) {
   for remedy in Remedy.all { check_gift(audit, remedy) }
-  check_brands(audit)
-  check_reigns(audit)
   check_magnets(audit)
   check_pin(audit)
   check_mildew(audit)
   check_plumbing(audit)
   check_packet(audit)
-}
-
-test "White the Ninth doesn't die twice" {
-  expect Audit.new(325).saying("White the Ninth").size <= 1
 }
