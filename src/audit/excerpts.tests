@@ -2,7 +2,7 @@
 import /src/book { Year }
 import /src/editor/footnotes { Editor }
 import ./notes
-import ./reckonings { ordinals }
+import ./reading { ordinals }
 import ./record { Audit, Printed, blocks_of }
 
 // `number` is that of its footnote.

@@ -3,10 +3,10 @@ import /src/curtain/plates { Occasion, Plate }
 import /src/edition
 import /src/world/bathroom { Bathing }
 import ./engravings
-import ./reckonings { ordinals, season_of }
+import ./reckonings { season_of }
 import ./record { Audit, Dated, date_of, year_of }
 import ./viewing { saved }
-import ./reading
+import ./reading { ordinals }
 
 // `phrase` is in the paragraph that the plate follows.
 data Scene { phrase: Text, day: Int, bathing: Bathing? = none }

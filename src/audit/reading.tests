@@ -1,5 +1,6 @@
-// Reads the curtain's prose as a reader would. It shares no code with the curtain, so that a slip
-// there can't hide itself here.
+// Reads the curtain's prose as a reader would. These functions use none of the curtain's code, so
+// that a slip there can't hide itself here. Only their tests call `words`, to read back what it
+// writes.
 import /src/curtain/words
 
 const below_twenty = [
@@ -77,14 +78,38 @@ test "every number that the curtain writes reads back as itself" {
   }
 }
 
+pub const ordinals = [
+  "first", "second", "third", "fourth", "fifth", "sixth", "seventh", "eighth", "ninth", "tenth",
+  "eleventh", "twelfth", "thirteenth", "fourteenth", "fifteenth", "sixteenth", "seventeenth",
+  "eighteenth", "nineteenth",
+]
+
+// As 21 is of "twenty-first". It reads up to "ninety-ninth".
+fn value_of_ordinal(word: Str) -> Int? {
+  for (name, score) in scores {
+    if word == "{name.trim_suffix("y")}ieth" { return score }
+    if word.strip_prefix("{name}-") is some(unit) {
+      return ordinals[..9].find_where(each => each == unit).map(at => score + at + 1)
+    }
+  }
+
+  ordinals.find_where(each => each == word).map(at => at + 1)
+}
+
 // The number of a House's tower, as 21 is in "Blue the Twenty-first".
 pub fn regnal_number(text: Str, house: Str) -> Int? {
   rest = try text.cut_text("{house} the ").1
   said = try rest.lower_ascii().split_in(ascii_set(" ,.")).map(word => copy word).first()
-  List.filled_by(100, n => words.ordinal(n)).find(said)
+  value_of_ordinal(said)
 }
 
 expect regnal_number("It ended with Blue the Twenty-first, a light tower.", "Blue") == 21
+
+test "every tower's number that the curtain writes reads back as itself" {
+  for n in 1..100 {
+    expect regnal_number("Blue the {words.ordinal(n)} fell.", "Blue") == n
+  }
+}
 
 // The legs that a text names, in order, as in ["Left Leg", "Stout Right"].
 pub fn legs_named(text: Str) -> List<Text> {

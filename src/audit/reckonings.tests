@@ -1,11 +1,7 @@
 // The curtain's dates and totals.
 import /src/world/household { Role }
-import ./reading { figure_after, figure_of, words_of }
+import ./reading { figure_after, figure_of, ordinals, words_of }
 import ./record { Audit, date_of, embraces_in, year_of }
-
-pub const ordinals = [
-  "first", "second", "third", "fourth", "fifth", "sixth", "seventh", "eighth", "ninth", "tenth",
-]
 
 pub table season_of(month: Int) -> Str {
   3..=5  => "spring"
