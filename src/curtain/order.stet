@@ -59,9 +59,15 @@ fn is_later_embrace(one: Entry, other: Entry) -> Bool {
 
 // Moves each embrace ahead of any that followed it on the same day, so that none is told before the
 // one that ends the Silence.
-fn embraces_in_turn(take events: List<Entry>) -> List<Entry> {
+fn embraces_in_turn(events: [Entry]) -> List<Entry> {
+  // No embrace gains or loses an entry.
+  claim every day: Int, place: Int {
+    result.count(event => event.day == day and event.subject == :embrace(place))
+      == events.count(event => event.day == day and event.subject == :embrace(place))
+  }
+
   var told = List<Entry>()
-  for event in take events {
+  for event in events {
     at = told.find_where(each => is_later_embrace(each, event)) else told.size
     told.insert(at, event)
   }
