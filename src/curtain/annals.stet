@@ -110,7 +110,7 @@ fn gather(known: Memory, edit pen: Quill) -> List<Entry> {
     result.count(event => event.day == day and event.subject == :embrace(place)) <= 1
   }
 
-  // The order of these lines only decides which wordings the pen picks. order.stet has the book's.
+  // The order of writing decides which wordings the pen picks. That of telling is in order.stet.
   var written = Map<Section, List<Entry>>()
   written[:gifts] = gifts.chronicle(known, edit pen)
   written[:peoples] = peoples.chronicle(known)

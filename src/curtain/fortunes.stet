@@ -73,7 +73,8 @@ fn the_flecks(known: Memory) -> Entry? {
   if embraces == 0 { return none }
   text = "a plague of pale yellow spots broke out upon {known.pair(first.rain.legs.look)}, and "
     + "there was a sharp smell in the country. In the {count(days_spanned(rains), "day")} of "
-    + "their affliction they sought us {times(embraces)}{Mention.tally.caveat(known, first.day)}. They recovered."
+    + "their affliction they sought us {times(embraces)}{Mention.tally.caveat(known, first.day)}. "
+    + "They recovered."
   Entry { day: first.day, text, subject: :paint }
 }
 

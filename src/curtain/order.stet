@@ -19,9 +19,7 @@ pub fn arranged(written: Map<Section, List<Entry>>) -> List<Entry> {
     result.count(event => event.day == day and event.subject == :embrace(place)) <= 1
   }
 
-  listed =
-    Section.all.flat_map(section => { written.get(section) else panic("every section is written") })
-
+  listed = Section.all.flat_map(section => written.get(section) else panic("each is written"))
   embraces_in_turn(told_once(listed)).sorted_by(event => event.day)
 }
 
@@ -79,8 +77,8 @@ fn embraces_in_turn(events: [Entry]) -> List<Entry> {
 // from a different day, which is counted here from the Silence's first.
 pub table Mention | silent_from: Int {
   constancy       | -1  // It has no figures, so a Silence that began the next day would deny it.
-  tally           | 0  // It counts the embraces from its own day on.
-  comparison      | 1  // It goes with a gift, and the first day's gifts are told before the embassies.
+  tally           | 0   // It counts the embraces from its own day on.
+  comparison      | 1   // It's a gift's, and the first day's gifts come before the embassies.
 }
 
 // The day that ends the Silence counts too, since the embassies are the last section to be told.
