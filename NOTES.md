@@ -9,15 +9,15 @@
    180 days after it, whoever the runner is.
 4. **The robe.** The bag stays on the same leg for six weeks, and no book has that leg embraced or
    traveling in its robe. An entry that names the pair, as the Great Congress does, says nothing of
-   the robed leg. The robe's end is the first paragraph of its day. If any journey, told or not, came
-   between the last sight of the robe and the next sight of the leg, the leg "came back from a
+   the robed leg. The robe's end is the first paragraph of its day. If any journey, told or not,
+   came between the last sight of the robe and the next sight of the leg, the leg "came back from a
    journey without the robe", and isn't called pale.
 5. **The Houses.** Shampoo bottles are numbered by color, through the whole decade, from the first
    that the curtain saw on its hem. No House falls twice with no restoration told: if the book last
    told of it as fallen, the paragraph ends by saying that its restoration was omitted.
-6. **The Long Silence.** No book tells of an embrace during it, or says that the legs went on seeking
-   an embrace in it. Legs that "come to us trembling" only come to the Basin, and "The negotiations
-   continued." speaks of a whole year, so both may fall in the Silence.
+6. **The Long Silence.** No book tells of an embrace during it, or says that the legs went on
+   seeking an embrace in it. Legs that "come to us trembling" only come to the Basin, and "The
+   negotiations continued." speaks of a whole year, so both may fall in the Silence.
    - A tally that opens in the Silence says that its embraces came after it. A gift's comparison
      ("of as many after, twelve") is such a tally only when the gift is told inside the Silence, and
      a year's reckoning never is.
@@ -31,9 +31,9 @@
    simulated, if it could have witnessed them and they contradict nothing. It writes at the end of
    the decade, so an early entry may mention what it saw later.
 9. The curtain never jokes.
-10. A footnote tells the truth. The cause of an embrace, and every date and figure about the showers,
-    come from the record. When it blames the window, the same shower with the window shut has no
-    embrace. It may invent prices and domestic asides, if they contradict nothing.
+10. A footnote tells the truth. The cause of an embrace, and every date and figure about the
+    showers, come from the record. When it blames the window, the same shower with the window shut
+    has no embrace. It may invent prices and domestic asides, if they contradict nothing.
 11. A footnote never says outright that somebody fell in love, broke a leg or had a baby.
 12. **A year by itself** has exactly the curtain's words from the whole book for that seed. Each
     paragraph has the book's footnote too, apart from these changes, since a footnote only ever
@@ -46,8 +46,8 @@
 13. Every picture is true to the record. Nothing appears before it came or after it went, and the
     figures agree with the footnotes.
 14. In a picture, nothing is cut off and no words overlap.
-15. The same seed always gives the same book and the same pictures. Asking for pictures never changes
-    the book.
+15. The same seed always gives the same book and the same pictures. Asking for pictures never
+    changes the book.
 16. `--plates` replaces its eleven files, and touches nothing else. If one is a symbolic link, the
     link is replaced, and not what it leads to. If they can't be saved, no book is printed or saved.
 
